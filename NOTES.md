@@ -1,0 +1,15 @@
+# Notes
+
+## Open questions
+- **Which way is "behind the main thread"?** It could mean the waits that hold the main thread up, or the threads that queue up after it. A report gives both.
+- **What if several threads hold one lock?** The spec speaks of one owner. A dump doesn't say whether a waiter needs all of the holders to let go, as with a read lock, or any one, as with a semaphore. So the owner is reported as `several`, and no chain or deadlock is followed through that lock. A real deadlock on a read lock shows only as a blocker.
+- **When does a thread "appear stuck"?** We say so once it is unchanged in two dumps in a row, unless it is just idle. The time between dumps plays no part, so the same dump pushed twice makes every busy thread appear stuck.
+
+## Rules that must always hold
+1. A deadlock is reported only when every wait in its cycle appears in the same dump, and no such cycle is missed.
+2. Group sizes add up exactly to the threads read. Each thread is in one group, with all the others that have the same stack and no more.
+3. A lock whose owner is missing is reported as unknown. Nobody is blamed for a lock that they don't hold.
+4. A thread is called stuck only if it hasn't moved since the previous dump.
+5. A dump that is cut short is still reported, and says that it was cut. Half a line or half a stack is never taken for a whole one.
+6. The reports don't depend on how the text was split into chunks.
+7. No upload crashes the service, however damaged it is.
