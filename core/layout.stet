@@ -25,6 +25,12 @@ pub table Problem | message: Str {
   missing_value   | "a value is missing"
   extra_text      | "there is extra text at the end of the line"
   not_utf8        | "an id, a lock or a frame isn't valid UTF-8"
+  outside_dump    | "the line isn't inside a dump"
+  outside_thread  | "the line comes before the dump's first thread"
+  repeated_id     | "the dump already has a thread with this id"
+  second_main     | "the dump already has a main thread"
+  second_wait     | "the thread already waits for a lock"
+  unfinished      | "the upload stops in the middle of this line"
 }
 
 pub Problem is Json
@@ -48,6 +54,11 @@ pub fn parse(line: [u8]) -> Line fails Problem {
     "main" | "end" => fail :extra_text
     else => fail :unknown_keyword
   }
+}
+
+// Whether a line can be trusted without its line break. Only `end` can, or one that says nothing.
+pub fn is_whole_without_break(line: [u8]) -> Bool {
+  (parse(line) catch _ { return false }) is :blank | :end
 }
 
 fn parse_heading(text: [u8]) -> Heading fails Problem {

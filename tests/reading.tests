@@ -1,0 +1,112 @@
+import threaddump { Event, Reader, Stack, Thread }
+import ./helpers { events_of, report_of, reports_of }
+
+const sample = """
+  # Two dumps, and the second has no end.
+  dump café
+  thread 1 blocked main
+    main
+    at Store.save
+    at Screen.tap
+    waits db_pool
+  thread 2 running sync
+    at Net.read
+    holds db_pool
+  end
+
+  dump second
+  thread 1 idle main
+    at Loop.poll
+
+  """
+
+// Sums up each event in a few words. A semicolon stands for a line break.
+fn outline(upload: Str) -> List<Text> { events_of(upload.replace(";", "\n")).map(describe) }
+
+fn describe(event: Event) -> Text {
+  match event {
+    :report(report) if report.is_cut_short => "{report.label} cut at {report.threads.size}"
+    :report(report) => "{report.label} has {report.threads.size}"
+    :bad_line(bad) => "line {bad.number} {bad.problem.name}"
+  }
+}
+
+test "a report has the dump's threads and stacks" {
+  report = reports_of(sample)[0]
+  expect report.label == "café" and not report.is_cut_short
+  expect report.threads[0] == Thread {
+    id: "1",
+    state: :blocked,
+    name: "main",
+    is_main: true,
+    holds: [],
+    waits_for: "db_pool",
+    group: 0,
+  }
+
+  expect report.threads[1].holds == ["db_pool"]
+  expect report.groups.map(group => group.stack.frames)
+    == [["Store.save", "Screen.tap"], ["Net.read"]]
+}
+
+test "a dump is reported as soon as its end arrives" {
+  var reader = Reader()
+  expect reader.push("dump a\nthread 1 idle\n").is_empty()
+  expect reader.push("end\n").map(describe) == ["a has 1"]
+  expect reader.end_upload().is_empty()
+}
+
+test "the size of the chunks makes no difference" {
+  var reader = Reader(), events = List<Event>()
+  for chunk in sample.bytes.chunks(each(1..40)) { events.append(reader.push(chunk)) }
+  expect events + reader.end_upload() == events_of(sample)
+}
+
+test "a lock that was entered twice is held once" {
+  expect report_of("thread 1 running;holds b;holds a;holds b").threads[0].holds == ["a", "b"]
+}
+
+test "a dump with no end is cut short" {
+  expect outline("dump a;thread 1 idle;") == ["a cut at 1"]
+  expect outline("dump a;thread 1 idle;dump b;end;") == ["a cut at 1", "b has 0"]
+  expect outline("dump a;thread 1 idle;end") == ["a has 1"]
+  expect outline("") == []
+}
+
+test "half a line isn't read" {
+  expect reports_of("dump\nthread 1 blocked\nwaits db")[0].threads[0].waits_for is none
+  expect outline("dump a;thread 1 idle;thread 2 idle wor") == ["a cut at 1"]
+  expect outline("dump a;end;dump b") == ["a has 0", "line 3 unfinished"]
+}
+
+test "half a stack isn't grouped with a whole one" {
+  report = reports_of("dump\nthread 1 idle\nat poll\nthread 2 idle\nat poll\n")[0]
+  expect report.groups.map(group => group.stack)
+    == [Stack { frames: ["poll"] }, Stack { frames: ["poll"], is_cut_off: true }]
+}
+
+test "a bad line cuts its dump short, and reading goes on at the next dump" {
+  (line, problem) = each(
+    ("thraed 2 idle", "unknown_keyword"),
+    ("thread 1 idle", "repeated_id"),
+    ("main", "second_main"),
+    ("waits b", "second_wait"),
+  )
+
+  expect outline("dump a;thread 1 blocked;main;waits a;{line};junk;thread 3 idle;end;dump b;end;")
+    == ["a cut at 1", "line 5 {problem}", "b has 0"]
+}
+
+test "a line that's out of place is bad" {
+  detail = each("at f", "holds a", "waits a", "main")
+  expect outline("dump a;{detail};") == ["a cut at 0", "line 2 outside_thread"]
+  expect outline("dump a;end;{each(detail, "end", "thread 1 idle")};")
+    == ["a has 0", "line 3 outside_dump"]
+}
+
+test "nothing of a cut or damaged upload runs into the next" {
+  var reader = Reader()
+  _ = reader.push(each("dump a\nthread 1 idle\nat f", "junk\n"))
+  _ = reader.end_upload()
+  expect reader.push("thread 2 idle\n").map(describe) == ["line 1 outside_dump"]
+}
