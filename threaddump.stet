@@ -3,6 +3,7 @@
 
 pub module
 
+import json { Json }
 import ./core/draft { Draft }
 import ./core/dump
 import ./core/layout
@@ -16,9 +17,10 @@ pub type Stack = dump.Stack
 pub type Problem = layout.Problem
 
 // Lines are numbered from 1 in each upload.
-pub data BadLine { number: Int, problem: Problem }
+pub data BadLine { number: Int, problem: Problem, message: Text }
 
 pub type Event = report(Report) | bad_line(BadLine)
+pub Event is Json
 
 // Reads the uploads of one process, oldest first.
 pub type Reader {
@@ -101,7 +103,7 @@ fn Reader.refuse_line(edit self, problem: Problem, edit events: List<Event>) {
   if @is_skipping { return }
 
   @end_dump(is_cut_short: true, edit events)
-  events.push(:bad_line(BadLine { number: @lines_read, problem }))
+  events.push(:bad_line(BadLine { number: @lines_read, problem, message: problem.message }))
   @is_skipping = true
 }
 

@@ -1,0 +1,3 @@
+module threaddump
+
+go 1.22

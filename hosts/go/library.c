@@ -1,0 +1,2 @@
+#include "lib/threaddump_rt.c"
+#include "lib/threaddump_try.c"

@@ -1,0 +1,119 @@
+package threaddump
+
+import (
+	"errors"
+	"fmt"
+	"reflect"
+	"strings"
+	"sync"
+	"testing"
+)
+
+func open(t *testing.T, options Options) *Reader {
+	t.Helper()
+	reader, err := NewReader(options)
+	if err != nil {
+		t.Fatal(err)
+	}
+	t.Cleanup(reader.Close)
+	return reader
+}
+
+// upload pushes text a byte at a time. A semicolon stands for a line break.
+func upload(t *testing.T, reader *Reader, text string) (all []Event) {
+	t.Helper()
+	collect := func(events []Event, err error) {
+		if err != nil {
+			t.Error(err)
+		}
+		all = append(all, events...)
+	}
+	collect(reader.Push(nil))
+	for _, b := range []byte(strings.ReplaceAll(text, ";", "\n")) {
+		collect(reader.Push([]byte{b}))
+	}
+	collect(reader.EndUpload())
+	return all
+}
+
+func expectEqual[T any](t *testing.T, got, want T) {
+	t.Helper()
+	if !reflect.DeepEqual(got, want) {
+		t.Errorf("got  %+v\nwant %+v", got, want)
+	}
+}
+
+func TestThreadsGroupsAndBadLines(t *testing.T) {
+	events := upload(t, open(t, Options{}),
+		`dump café;thread 1 blocked "ui";main;at f;holds a;waits b;thread 2 idle;at f;junk;`)
+	expectEqual(t, len(events), 2)
+	report := events[0].Report
+	expectEqual(t, report.Label, "café")
+	expectEqual(t, report.IsCutShort, true)
+	expectEqual(t, report.Threads, []Thread{
+		{ID: "1", State: Blocked, Name: `"ui"`, IsMain: true, Holds: []string{"a"}, WaitsFor: "b"},
+		{ID: "2", State: Idle, Holds: []string{}, Group: 1},
+	})
+	expectEqual(t, report.Groups, []Group{
+		{Stack{[]string{"f"}, false}, []int{0}},
+		{Stack{[]string{"f"}, true}, []int{1}},
+	})
+	expectEqual(t, *events[1].BadLine,
+		BadLine{9, "unknown_keyword", "the line doesn't begin with a known keyword"})
+}
+
+func TestClosedReader(t *testing.T) {
+	reader := open(t, Options{})
+	reader.Close()
+	_, err := reader.Push([]byte("dump\n"))
+	expectEqual(t, err, ErrClosed)
+	_, err = reader.EndUpload()
+	expectEqual(t, err, ErrClosed)
+}
+
+func TestMemoryLimitClosesOnlyThatReader(t *testing.T) {
+	limited, other := open(t, Options{MaxMemory: 1 << 20}), open(t, Options{})
+	_, err := limited.Push(make([]byte, 2<<20))
+	expectEqual(t, err, ErrOutOfMemory)
+	_, err = limited.EndUpload()
+	expectEqual(t, err, ErrClosed)
+	expectEqual(t, len(upload(t, other, "dump;end;")), 1)
+}
+
+func TestMemoryDoesNotGrowWithTheNumberOfDumps(t *testing.T) {
+	reader := open(t, Options{MaxMemory: 1 << 20})
+	for i := range 20_000 {
+		dump := fmt.Sprintf("dump\nthread %d blocked\nat f%d\nwaits l%d\nend\n", i, i, i)
+		if _, err := reader.Push([]byte(dump)); err != nil {
+			t.Fatal(i, err)
+		}
+	}
+}
+
+func TestConcurrentCallers(t *testing.T) {
+	shared := open(t, Options{})
+	var group sync.WaitGroup
+	for caller := range 8 {
+		own := open(t, Options{})
+		group.Add(1)
+		go func() {
+			defer group.Done()
+			for round := range 200 {
+				if caller == 0 && round == 150 {
+					shared.Close()
+				}
+				label := fmt.Sprint(caller, "-", round)
+				dump := "dump " + label + "\nthread 1 idle\nend\n"
+				expectEqual(t, upload(t, own, dump)[0].Report.Label, label)
+
+				events, err := shared.Push([]byte(dump))
+				if !errors.Is(err, ErrClosed) {
+					expectEqual(t, err, nil)
+					expectEqual(t, len(events), 1)
+					expectEqual(t, events[0].Report.Label, label)
+				}
+			}
+		}()
+	}
+	group.Wait()
+}

@@ -1,0 +1,57 @@
+package threaddump
+
+// An Event has exactly one of its fields set.
+type Event struct {
+	Report  *Report  `json:"report,omitempty"`
+	BadLine *BadLine `json:"bad_line,omitempty"`
+}
+
+// A BadLine doesn't follow the layout. It cuts its dump short, and the lines
+// after it are skipped until the next dump begins.
+type BadLine struct {
+	Number  int    `json:"number"`  // from 1 in each upload
+	Problem string `json:"problem"` // a code, such as "unknown_keyword"
+	Message string `json:"message"`
+}
+
+// A Report is what was found in one dump. Each thread that it mentions is an
+// index into Threads.
+type Report struct {
+	Label      string   `json:"label"`
+	IsCutShort bool     `json:"is_cut_short"`
+	Threads    []Thread `json:"threads"`
+	Groups     []Group  `json:"groups"` // in order of first appearance
+}
+
+// State is what a thread was doing.
+type State string
+
+const (
+	Running State = "running"
+	Blocked State = "blocked"
+	Idle    State = "idle"
+)
+
+// A Thread is one thread of a dump.
+type Thread struct {
+	ID       string   `json:"id"`
+	State    State    `json:"state"`
+	Name     string   `json:"name"`
+	IsMain   bool     `json:"is_main"`
+	Holds    []string `json:"holds"`
+	WaitsFor string   `json:"waits_for,omitempty"` // a lock, or "" for none
+	Group    int      `json:"group"`               // an index into Report.Groups
+}
+
+// A Group is all the threads that have one stack.
+type Group struct {
+	Stack   Stack `json:"stack"`
+	Threads []int `json:"threads"`
+}
+
+// A Stack lists frames from the innermost call outward. It is cut off if the
+// dump stopped inside its thread, so that frames and locks may be missing.
+type Stack struct {
+	Frames   []string `json:"frames"`
+	IsCutOff bool     `json:"is_cut_off"`
+}
