@@ -7,6 +7,7 @@ import json { Json }
 import ./core/draft { Draft }
 import ./core/dump
 import ./core/layout
+import ./core/locks
 import ./core/report
 
 pub type Report = report.Report
@@ -14,6 +15,9 @@ pub type Thread = dump.Thread
 pub type State = layout.State
 pub type Group = dump.Group
 pub type Stack = dump.Stack
+pub type Wait = locks.Wait
+pub type Owner = locks.Owner
+pub type Holder = locks.Holder
 pub type Problem = layout.Problem
 
 // Lines are numbered from 1 in each upload.

@@ -62,6 +62,17 @@ func TestThreadsGroupsAndBadLines(t *testing.T) {
 		BadLine{9, "unknown_keyword", "the line doesn't begin with a known keyword"})
 }
 
+func TestWaits(t *testing.T) {
+	events := upload(t, open(t, Options{}), "dump;thread 1 blocked;holds a;holds s;waits x;"+
+		"thread 2 blocked;holds s;waits a;thread 3 blocked;waits s;end;")
+	first := 0
+	expectEqual(t, events[0].Report.Waits, []Wait{
+		{0, "x", Owner{Unknown, nil}},
+		{1, "a", Owner{Known, &first}},
+		{2, "s", Owner{Several, nil}},
+	})
+}
+
 func TestClosedReader(t *testing.T) {
 	reader := open(t, Options{})
 	reader.Close()

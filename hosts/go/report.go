@@ -21,6 +21,7 @@ type Report struct {
 	IsCutShort bool     `json:"is_cut_short"`
 	Threads    []Thread `json:"threads"`
 	Groups     []Group  `json:"groups"` // in order of first appearance
+	Waits      []Wait   `json:"waits"`
 }
 
 // State is what a thread was doing.
@@ -55,3 +56,25 @@ type Stack struct {
 	Frames   []string `json:"frames"`
 	IsCutOff bool     `json:"is_cut_off"`
 }
+
+// A Wait connects a waiting thread with the owner of its lock.
+type Wait struct {
+	Thread int    `json:"thread"`
+	Lock   string `json:"lock"`
+	Owner  Owner  `json:"owner"`
+}
+
+// An Owner says who holds a lock.
+type Owner struct {
+	Kind   OwnerKind `json:"kind"`
+	Thread *int      `json:"thread,omitempty"` // nil unless Kind is Known
+}
+
+// OwnerKind says how many of the threads that were read hold a lock.
+type OwnerKind string
+
+const (
+	Unknown OwnerKind = "unknown" // none
+	Known   OwnerKind = "known"   // exactly one
+	Several OwnerKind = "several"
+)
