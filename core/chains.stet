@@ -1,0 +1,173 @@
+// Follows waits to their ends. In `next`, each thread has the thread that it waits for, if any.
+
+part chains_lemmas
+
+// A chain ends at a thread that has no next, or in the cycle at this position.
+pub type End = thread(Size) | cycle(Size)
+
+// The distance counts the waits between a thread and the end of its chain.
+pub data Place { end: End, distance: Size }
+
+// There is a place for each thread.
+pub data Chains { cycles: List<List<Size>>, places: List<Place> }
+
+pub spec fn is_closed(next: [Size?]) -> Bool {
+  every link in next {
+    if link is some(to) { to < next.size }
+  }
+}
+
+pub spec fn is_path(next: [Size?], path: [Size]) -> Bool {
+  (every thread in path { thread < next.size })
+    and every i in 1..path.size { next[path[i - 1]] == path[i] }
+}
+
+pub spec fn is_cycle(next: [Size?], cycle: [Size]) -> Bool {
+  cycle.size > 0 and is_path(next, cycle) and next[cycle[cycle.size - 1]] == cycle[0]
+}
+
+// The thread is itself the end that its place names.
+pub spec fn is_end(next: [Size?], cycles: [List<Size>], thread: Int, end: End) -> Bool {
+  match end {
+    :thread(last) => last == thread and next.get(thread) is some(link) and link is none
+    :cycle(at) => at < cycles.size and cycles[at].has(thread)
+  }
+}
+
+pub spec fn is_behind(place: Place, ahead: Place) -> Bool {
+  place.end == ahead.end and place.distance == ahead.distance + 1
+}
+
+pub spec fn are_places(next: [Size?], cycles: [List<Size>], places: [Place]) -> Bool {
+  places.size == next.size and every thread, place in places {
+    if place.distance == 0 {
+      is_end(next, cycles, thread, place.end)
+    } else {
+      next[thread] is some(to) and to < places.size and is_behind(place, places[to])
+    }
+  }
+}
+
+// The same, while some threads have no place yet.
+spec fn are_places_so_far(next: [Size?], cycles: [List<Size>], places: [Place?]) -> Bool {
+  places.size == next.size and every thread, known in places {
+    if known is some(place) {
+      if place.distance == 0 {
+        is_end(next, cycles, thread, place.end)
+      } else {
+        next[thread] is some(to)
+          and to < places.size
+          and places[to] is some(ahead)
+          and is_behind(place, ahead)
+      }
+    }
+  }
+}
+
+// Visits each thread once, and doesn't recurse, since a chain may be as long as the dump.
+pub fn follow(next: [Size?]) -> Chains {
+  proved require is_closed(next)
+  claim every cycle in result.cycles { is_cycle(next, cycle) }
+  claim are_places(next, result.cycles, result.places)
+
+  var cycles = List<List<Size>>(), places = List<Place?>.filled(next.size, none)
+  var is_visited = List.filled(next.size, false)
+  for start in 0..next.size {
+    invariant every cycle in cycles { is_cycle(next, cycle) }
+    invariant are_places_so_far(next, cycles, places)
+    invariant is_visited.size == next.size
+    invariant every thread in 0..next.size { is_visited[thread] == (places[thread] is not none) }
+
+    if is_visited[start] { continue }
+    path = walk(next, start, edit is_visited)
+    place_end(next, path, edit cycles, edit places)
+    place_the_rest(next, path, cycles, edit places)
+  }
+
+  Chains { cycles, places: places.map(place => place else panic("every thread was visited")) }
+}
+
+// Returns the threads from `start` on, up to the chain's end or a thread that was visited before.
+fn walk(next: [Size?], start: Size, edit is_visited: [Bool]) -> List<Size> {
+  require start < next.size, is_visited.size == next.size, not is_visited[start]
+  proved require is_closed(next)
+  claim result.size > 0 and is_path(next, result)
+  claim every thread in result { not (old is_visited)[thread] }
+  claim every thread in 0..next.size {
+    is_visited[thread] == ((old is_visited)[thread] or result.has(thread))
+  }
+
+  var path: List<Size> = [start], last = start
+  is_visited[start] = true
+  while next[last] is some(to) and not is_visited[to] {
+    invariant path.size > 0 and is_path(next, path) and last == path[path.size - 1]
+    invariant every thread in path { not (old is_visited)[thread] }
+    invariant every thread in 0..next.size {
+      is_visited[thread] == ((old is_visited)[thread] or path.has(thread))
+    }
+
+    is_visited[to] = true
+    path.push(to)
+    last = to
+  }
+
+  path
+}
+
+// If the path reached a new end, places the threads of that end.
+fn place_end(next: [Size?], path: [Size], edit cycles: List<List<Size>>, edit places: [Place?]) {
+  proved require path.size > 0 and is_path(next, path)
+  proved require are_places_so_far(next, cycles, places)
+  proved require every cycle in cycles { is_cycle(next, cycle) }
+  proved require every thread in path { places[thread] is none }
+  claim are_places_so_far(next, cycles, places)
+  claim every cycle in cycles { is_cycle(next, cycle) }
+  claim every thread in 0..next.size { path.has(thread) or places[thread] == (old places)[thread] }
+
+  last = path[path.size - 1]
+  to = next[last] else {
+    places[last] = Place { end: :thread(last), distance: 0 }
+    return
+  }
+
+  cycle_start = path.find(to) else return
+  cycle = path[cycle_start..]
+  prove is_cycle(next, cycle)
+  for at, thread in cycle {
+    invariant every other in 0..next.size {
+      if cycle[..at].has(other) {
+        places[other] is some(place)
+          and place.distance == 0
+          and place.end is :cycle(k)
+          and k == cycles.size
+      } else {
+        places[other] == (old places)[other]
+      }
+    }
+
+    places[thread] = Place { end: :cycle(cycles.size), distance: 0 }
+  }
+
+  cycles.push(copy cycle)
+}
+
+// Places the path's other threads, each one step behind the thread that it waits for.
+fn place_the_rest(next: [Size?], path: [Size], cycles: [List<Size>], edit places: [Place?]) {
+  proved require is_path(next, path) and are_places_so_far(next, cycles, places)
+  claim are_places_so_far(next, cycles, places)
+  claim every thread in 0..next.size {
+    (places[thread] is not none) == (path.has(thread) or (old places)[thread] is not none)
+  }
+
+  for at, thread in reverse path {
+    invariant are_places_so_far(next, cycles, places)
+    invariant every other in 0..next.size {
+      (places[other] is not none) == (path[at..].has(other) or (old places)[other] is not none)
+    }
+
+    if places[thread] is not none { continue }
+    to = next[thread] else panic("a thread with no next was placed as an end")
+    ahead = places[to] else panic("threads are placed from the end backward")
+    places[thread] = Place { end: ahead.end, distance: ahead.distance + 1 }
+  }
+}

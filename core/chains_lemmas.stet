@@ -1,0 +1,57 @@
+// Shows that placing every thread finds every cycle.
+
+part of chains
+
+// Every thread of any cycle is in one of the cycles that were found.
+pub proof fn no_cycle_is_missed(next: [Size?], chains: Chains, cycle: [Size]) {
+  require is_cycle(next, cycle)
+  require are_places(next, chains.cycles, chains.places)
+  require every found in chains.cycles { is_cycle(next, found) }
+  claim any found in chains.cycles {
+    every thread in cycle { found.has(thread) }
+  }
+
+  spec at = first_end(next, chains, cycle, 0)
+  if chains.places[cycle[at]].end is :cycle(k) {
+    spreads(next, cycle, chains.cycles[k], at, cycle.size - 1)
+    stays_in(next, chains.cycles[k], cycle[cycle.size - 1], cycle[0])
+    prove every i in 0..cycle.size { chains.cycles[k].has(cycle[i]) } by {
+      spreads(next, cycle, chains.cycles[k], 0, i)
+    }
+  }
+}
+
+// Distances can't fall all the way around a cycle, so one of its threads is an end.
+spec fn first_end(next: [Size?], chains: Chains, cycle: [Size], from: Int) -> Int {
+  require is_cycle(next, cycle),
+    are_places(next, chains.cycles, chains.places),
+    0 <= from < cycle.size
+  claim 0 <= result < cycle.size and chains.places[cycle[result]].distance == 0
+  decreases chains.places[cycle[from]].distance
+
+  if chains.places[cycle[from]].distance == 0 { return from }
+  first_end(next, chains, cycle, if from + 1 == cycle.size { 0 } else { from + 1 })
+}
+
+proof fn stays_in(next: [Size?], cycle: [Size], from: Size, to: Size) {
+  require is_cycle(next, cycle), cycle.has(from), next[from] == to
+  claim cycle.has(to)
+
+  if cycle.find(from) is some(at) {
+    prove to == cycle[if at + 1 == cycle.size { 0 } else { at + 1 }]
+  }
+}
+
+proof fn spreads(next: [Size?], path: [Size], cycle: [Size], from: Int, to: Int) {
+  require is_path(next, path),
+    is_cycle(next, cycle),
+    0 <= from <= to < path.size,
+    cycle.has(path[from])
+  claim cycle.has(path[to])
+  decreases to
+
+  if from < to {
+    spreads(next, path, cycle, from, to - 1)
+    stays_in(next, cycle, path[to - 1], path[to])
+  }
+}
