@@ -115,3 +115,45 @@ pub fn find_holders(threads: [Thread]) -> Map<Text, List<Size>> {
 
   holders
 }
+
+// The waiter waits for a lock that the owner holds, and nobody else does.
+pub spec fn waits_on(threads: [Thread], waiter: Int, owner: Int) -> Bool {
+  0 <= waiter < threads.size
+    and threads[waiter].waits_for is some(lock)
+    and is_only_holder(threads, owner, lock)
+}
+
+// Each thread waits on the next, and the last on the first.
+pub spec fn is_deadlock(threads: [Thread], cycle: [Size]) -> Bool {
+  cycle.size > 0
+    and (every i in 1..cycle.size { waits_on(threads, cycle[i - 1], cycle[i]) })
+    and waits_on(threads, cycle[cycle.size - 1], cycle[0])
+}
+
+pub spec fn are_links(threads: [Thread], next: [Size?]) -> Bool {
+  next.size == threads.size and every waiter, link in next {
+    every owner: Size { (link == owner) == waits_on(threads, waiter, owner) }
+  }
+}
+
+// Returns, for each thread, the thread that it waits on.
+pub fn link_threads(threads: [Thread], waits: [Wait]) -> List<Size?> {
+  proved require are_waits(threads, waits)
+  claim are_links(threads, result)
+
+  var next = List<Size?>.filled(threads.size, none)
+  for at, wait in waits {
+    invariant next.size == threads.size
+    invariant every waiter, link in next {
+      if link is some(owner) { waits_on(threads, waiter, owner) }
+    }
+
+    invariant every done in waits[..at] {
+      if done.owner is :known(holder) { next[done.thread] == holder.thread }
+    }
+
+    if wait.owner is :known(holder) { next[wait.thread] = holder.thread }
+  }
+
+  next
+}

@@ -1,6 +1,7 @@
 // What the library finds in one dump.
 
 import json { Json }
+import ./chains
 import ./dump { Dump, Group, Thread, is_grouping }
 import ./locks { Wait }
 
@@ -11,17 +12,48 @@ pub type Report {
   pub readonly threads: List<Thread>,
   pub readonly groups: List<Group>,
   pub readonly waits: List<Wait>,
+
+  // In each, a thread waits for a lock that the next one holds, and the last waits for the first.
+  pub readonly deadlocks: List<List<Size>>,
 }
   // allow(slow-guard): Reports are written as JSON, and never read back.
   claim is_grouping(@groups, @threads)
   // allow(slow-guard): They are never read back.
   claim locks.are_waits(@threads, @waits)
+  // allow(slow-guard): They are never read back.
+  claim every cycle in @deadlocks { locks.is_deadlock(@threads, cycle) }
 
 pub Report is Json
 
 pub fn analyze(label: Str, is_cut_short: Bool, dump: Dump) -> Report {
   claim result.threads == dump.threads and result.groups == dump.groups
+  claim every cycle: List<Size> {
+    if locks.is_deadlock(dump.threads, cycle) {
+      any found in result.deadlocks {
+        every thread in cycle { found.has(thread) }
+      }
+    }
+  }
 
   waits = locks.find_waits(dump.threads)
-  Report { label, is_cut_short, threads: dump.threads, groups: dump.groups, waits }
+  next = locks.link_threads(dump.threads, waits)
+  followed = chains.follow(next)
+  prove every cycle: List<Size> {
+    if locks.is_deadlock(dump.threads, cycle) {
+      any found in followed.cycles {
+        every thread in cycle { found.has(thread) }
+      }
+    }
+  } by {
+    chains.no_cycle_is_missed(next, followed, cycle)
+  }
+
+  Report {
+    label,
+    is_cut_short,
+    threads: dump.threads,
+    groups: dump.groups,
+    waits,
+    deadlocks: followed.cycles,
+  }
 }

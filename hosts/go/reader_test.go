@@ -73,6 +73,12 @@ func TestWaits(t *testing.T) {
 	})
 }
 
+func TestDeadlockInACutDump(t *testing.T) {
+	events := upload(t, open(t, Options{}),
+		"dump;thread 1 idle;thread 2 blocked;holds a;waits b;thread 3 blocked;holds b;waits a;at Sto")
+	expectEqual(t, events[0].Report.Deadlocks, [][]int{{1, 2}})
+}
+
 func TestClosedReader(t *testing.T) {
 	reader := open(t, Options{})
 	reader.Close()

@@ -22,6 +22,10 @@ type Report struct {
 	Threads    []Thread `json:"threads"`
 	Groups     []Group  `json:"groups"` // in order of first appearance
 	Waits      []Wait   `json:"waits"`
+
+	// In each deadlock, a thread waits for a lock that the next one holds, and
+	// the last waits for the first.
+	Deadlocks [][]int `json:"deadlocks"`
 }
 
 // State is what a thread was doing.

@@ -1,0 +1,40 @@
+import ./helpers { events_of, report_of, reports_of }
+
+const first_half = "thread 1 blocked\nholds a\nwaits b\n"
+const second_half = "thread 2 blocked\nholds b\nwaits a\n"
+
+test "each cycle is reported once, in the order of its waits" {
+  report = report_of(
+    "thread 0 blocked;holds a;waits c;thread 1 blocked;holds b;waits a;"
+      + "thread 2 blocked;holds c;waits b;thread 3 blocked;waits a;"
+      + "thread 4 blocked;holds x;waits y;thread 5 blocked;holds y;waits x"
+  )
+
+  expect report.deadlocks == [[0, 2, 1], [4, 5]]
+}
+
+test "a thread that waits for its own lock is deadlocked" {
+  expect report_of("thread 1 blocked;holds a;waits a").deadlocks == [[0]]
+}
+
+test "waits from different dumps never make a cycle" {
+  between = each("end\ndump\n", "dump\n", "dmup\n", "end\n", "at fdump\nthread 1 running\n")
+  for event in events_of("dump\n{first_half}{between}{second_half}end\n") {
+    if event is :report(report) { expect report.deadlocks.is_empty() }
+  }
+}
+
+test "a cycle in a dump that's cut short is reported" {
+  expect reports_of("dump\n{first_half}{second_half}at Sto")[0].deadlocks == [[0, 1]]
+}
+
+test "a cut in a lock's name doesn't make a cycle" {
+  upload = "dump\n{first_half}thread 2 blocked\nholds b\nwaits ab\nend\n"
+  for event in events_of(upload[..each(0..=upload.size)]) {
+    if event is :report(report) { expect report.deadlocks.is_empty() }
+  }
+}
+
+test "a lock with several holders isn't part of a deadlock" {
+  expect report_of("{first_half}{second_half}thread 3 running;holds a").deadlocks.is_empty()
+}
