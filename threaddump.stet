@@ -4,6 +4,7 @@
 pub module
 
 import json { Json }
+import ./core/blockers
 import ./core/draft { Draft }
 import ./core/dump
 import ./core/layout
@@ -18,6 +19,8 @@ pub type Stack = dump.Stack
 pub type Wait = locks.Wait
 pub type Owner = locks.Owner
 pub type Holder = locks.Holder
+pub type Blocker = blockers.Blocker
+pub type Cause = blockers.Cause
 pub type Problem = layout.Problem
 
 // Lines are numbered from 1 in each upload.

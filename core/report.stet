@@ -1,6 +1,7 @@
 // What the library finds in one dump.
 
 import json { Json }
+import ./blockers { Blocker }
 import ./chains
 import ./dump { Dump, Group, Thread, is_grouping }
 import ./locks { Wait }
@@ -15,6 +16,9 @@ pub type Report {
 
   // In each, a thread waits for a lock that the next one holds, and the last waits for the first.
   pub readonly deadlocks: List<List<Size>>,
+
+  // Each waiting thread is held up by one of these. The one that holds up the most comes first.
+  pub readonly blockers: List<Blocker>,
 }
   // allow(slow-guard): Reports are written as JSON, and never read back.
   claim is_grouping(@groups, @threads)
@@ -55,5 +59,6 @@ pub fn analyze(label: Str, is_cut_short: Bool, dump: Dump) -> Report {
     groups: dump.groups,
     waits,
     deadlocks: followed.cycles,
+    blockers: blockers.find(dump, waits, followed),
   }
 }

@@ -79,6 +79,19 @@ func TestDeadlockInACutDump(t *testing.T) {
 	expectEqual(t, events[0].Report.Deadlocks, [][]int{{1, 2}})
 }
 
+func TestBlockers(t *testing.T) {
+	events := upload(t, open(t, Options{}), "dump;thread 0 blocked;holds a;holds s;waits a;"+
+		"thread 1 blocked;waits s;thread 2 blocked;waits x;thread 3 blocked;waits b;"+
+		"thread 4 blocked;waits c;thread 5 running;holds b;holds s;thread 6 running;holds c;")
+	expectEqual(t, events[0].Report.Blockers, []Blocker{
+		{CauseDeadlock, []int{0}, "", []int{0}},
+		{CauseSeveralOwners, []int{0, 5}, "s", []int{1}},
+		{CauseUnknownOwner, []int{}, "x", []int{2}},
+		{CauseThread, []int{5}, "", []int{3}},
+		{CauseCutOffThread, []int{6}, "", []int{4}},
+	})
+}
+
 func TestClosedReader(t *testing.T) {
 	reader := open(t, Options{})
 	reader.Close()

@@ -26,6 +26,10 @@ type Report struct {
 	// In each deadlock, a thread waits for a lock that the next one holds, and
 	// the last waits for the first.
 	Deadlocks [][]int `json:"deadlocks"`
+
+	// Each waiting thread is held up by one blocker. The one that holds up the
+	// most comes first.
+	Blockers []Blocker `json:"blockers"`
 }
 
 // State is what a thread was doing.
@@ -81,4 +85,26 @@ const (
 	Unknown OwnerKind = "unknown" // none
 	Known   OwnerKind = "known"   // exactly one
 	Several OwnerKind = "several"
+)
+
+// A Blocker is what some chains of waits end at.
+type Blocker struct {
+	Cause   Cause  `json:"cause"`
+	Threads []int  `json:"threads"`        // those to blame, and none for CauseUnknownOwner
+	Lock    string `json:"lock,omitempty"` // set for CauseUnknownOwner and CauseSeveralOwners
+	HeldUp  []int  `json:"held_up"`        // a deadlock holds up its own threads too
+}
+
+// Cause says why a chain of waits ends.
+type Cause string
+
+const (
+	// CauseThread is a thread that holds a lock, and waits for none.
+	CauseThread Cause = "thread"
+	// CauseCutOffThread is the same, but the dump stopped inside the thread, so
+	// its wait may be missing.
+	CauseCutOffThread  Cause = "cut_off_thread"
+	CauseDeadlock      Cause = "deadlock"
+	CauseUnknownOwner  Cause = "unknown_owner"
+	CauseSeveralOwners Cause = "several_owners"
 )
