@@ -9,6 +9,7 @@ import ./core/draft { Draft }
 import ./core/dump
 import ./core/layout
 import ./core/locks
+import ./core/main_thread
 import ./core/report
 
 pub type Report = report.Report
@@ -21,6 +22,7 @@ pub type Owner = locks.Owner
 pub type Holder = locks.Holder
 pub type Blocker = blockers.Blocker
 pub type Cause = blockers.Cause
+pub type MainThread = main_thread.MainThread
 pub type Problem = layout.Problem
 
 // Lines are numbered from 1 in each upload.

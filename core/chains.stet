@@ -26,6 +26,14 @@ pub spec fn is_cycle(next: [Size?], cycle: [Size]) -> Bool {
   cycle.size > 0 and is_path(next, cycle) and next[cycle[cycle.size - 1]] == cycle[0]
 }
 
+// The path begins at `start`, and goes on until there's no next thread or it would repeat one.
+pub spec fn is_whole_chain(next: [Size?], start: Int, path: [Size]) -> Bool {
+  path.size > 0
+    and path[0] == start
+    and is_path(next, path)
+    and if next[path[path.size - 1]] is some(to) { path.has(to) } else { true }
+}
+
 // The thread is itself the end that its place names.
 pub spec fn is_end(next: [Size?], cycles: [List<Size>], thread: Int, end: End) -> Bool {
   match end {
@@ -87,11 +95,36 @@ pub fn follow(next: [Size?]) -> Chains {
   Chains { cycles, places: places.map(place => place else panic("every thread was visited")) }
 }
 
+pub fn chain_from(next: [Size?], start: Size) -> List<Size> {
+  proved require is_closed(next) and start < next.size
+  claim is_whole_chain(next, start, result)
+
+  var is_visited = List.filled(next.size, false)
+  walk(next, start, edit is_visited)
+}
+
+// Returns the other threads whose chains pass through `goal`.
+pub fn leading_to(next: [Size?], goal: Size) -> List<Size> {
+  proved require is_closed(next) and goal < next.size
+
+  // Without the goal's own wait, those chains end at it.
+  var stopped = copy next
+  stopped[goal] = none
+
+  var threads = List<Size>()
+  for thread, place in follow(stopped).places {
+    if place.end == :thread(goal) and thread != goal { threads.push(thread) }
+  }
+
+  threads
+}
+
 // Returns the threads from `start` on, up to the chain's end or a thread that was visited before.
 fn walk(next: [Size?], start: Size, edit is_visited: [Bool]) -> List<Size> {
   require start < next.size, is_visited.size == next.size, not is_visited[start]
   proved require is_closed(next)
-  claim result.size > 0 and is_path(next, result)
+  claim result.size > 0 and result[0] == start and is_path(next, result)
+  claim if next[result[result.size - 1]] is some(to) { is_visited[to] }
   claim every thread in result { not (old is_visited)[thread] }
   claim every thread in 0..next.size {
     is_visited[thread] == ((old is_visited)[thread] or result.has(thread))
@@ -100,7 +133,10 @@ fn walk(next: [Size?], start: Size, edit is_visited: [Bool]) -> List<Size> {
   var path: List<Size> = [start], last = start
   is_visited[start] = true
   while next[last] is some(to) and not is_visited[to] {
-    invariant path.size > 0 and is_path(next, path) and last == path[path.size - 1]
+    invariant path.size > 0
+      and path[0] == start
+      and is_path(next, path)
+      and last == path[path.size - 1]
     invariant every thread in path { not (old is_visited)[thread] }
     invariant every thread in 0..next.size {
       is_visited[thread] == ((old is_visited)[thread] or path.has(thread))

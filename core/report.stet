@@ -5,6 +5,7 @@ import ./blockers { Blocker }
 import ./chains
 import ./dump { Dump, Group, Thread, is_grouping }
 import ./locks { Wait }
+import ./main_thread { MainThread }
 
 // Each thread that a report mentions is a position in its `threads`.
 pub type Report {
@@ -19,6 +20,8 @@ pub type Report {
 
   // Each waiting thread is held up by one of these. The one that holds up the most comes first.
   pub readonly blockers: List<Blocker>,
+
+  pub readonly main: MainThread?,  // This is none if no thread that was read is marked `main`.
 }
   // allow(slow-guard): Reports are written as JSON, and never read back.
   claim is_grouping(@groups, @threads)
@@ -29,6 +32,18 @@ pub type Report {
 
 pub Report is Json
 
+// The chain begins at the main thread, each of its steps is a wait, and no further step is left
+// out.
+spec fn is_main_chain(threads: [Thread], chain: [Size]) -> Bool {
+  chain.size > 0
+    and chain[0] < threads.size
+    and threads[chain[0]].is_main
+    and (every i in 1..chain.size { locks.waits_on(threads, chain[i - 1], chain[i]) })
+    and every owner: Size {
+      not locks.waits_on(threads, chain[chain.size - 1], owner) or chain.has(owner)
+    }
+}
+
 pub fn analyze(label: Str, is_cut_short: Bool, dump: Dump) -> Report {
   claim result.threads == dump.threads and result.groups == dump.groups
   claim every cycle: List<Size> {
@@ -38,6 +53,9 @@ pub fn analyze(label: Str, is_cut_short: Bool, dump: Dump) -> Report {
       }
     }
   }
+
+  claim (result.main is none) == dump.threads.all(thread => not thread.is_main)
+  claim if result.main is some(main) { is_main_chain(dump.threads, main.chain) }
 
   waits = locks.find_waits(dump.threads)
   next = locks.link_threads(dump.threads, waits)
@@ -52,6 +70,8 @@ pub fn analyze(label: Str, is_cut_short: Bool, dump: Dump) -> Report {
     chains.no_cycle_is_missed(next, followed, cycle)
   }
 
+  found_blockers = blockers.find(dump, waits, followed)
+  main = main_thread.find(dump.threads, next, found_blockers)
   Report {
     label,
     is_cut_short,
@@ -59,6 +79,7 @@ pub fn analyze(label: Str, is_cut_short: Bool, dump: Dump) -> Report {
     groups: dump.groups,
     waits,
     deadlocks: followed.cycles,
-    blockers: blockers.find(dump, waits, followed),
+    blockers: found_blockers,
+    main,
   }
 }

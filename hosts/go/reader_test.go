@@ -92,6 +92,14 @@ func TestBlockers(t *testing.T) {
 	})
 }
 
+func TestMainThread(t *testing.T) {
+	events := upload(t, open(t, Options{}), "dump;thread 0 blocked;waits ui;"+
+		"thread 1 blocked;main;holds ui;waits db;thread 2 running;holds db;end;dump;end;")
+	first := 0
+	expectEqual(t, events[0].Report.Main, &MainThread{1, []int{1, 2}, &first, []int{0}})
+	expectEqual(t, events[1].Report.Main, nil)
+}
+
 func TestClosedReader(t *testing.T) {
 	reader := open(t, Options{})
 	reader.Close()

@@ -30,6 +30,9 @@ type Report struct {
 	// Each waiting thread is held up by one blocker. The one that holds up the
 	// most comes first.
 	Blockers []Blocker `json:"blockers"`
+
+	// Main is nil if no thread that was read is marked as the main one.
+	Main *MainThread `json:"main,omitempty"`
 }
 
 // State is what a thread was doing.
@@ -108,3 +111,21 @@ const (
 	CauseUnknownOwner  Cause = "unknown_owner"
 	CauseSeveralOwners Cause = "several_owners"
 )
+
+// MainThread says what the main thread is waiting behind, and what is waiting
+// behind it.
+type MainThread struct {
+	Thread int `json:"thread"`
+
+	// Chain begins with the main thread, and each thread waits for a lock that
+	// the next one holds. It stops where there is no one owner to follow, or
+	// before a thread would repeat.
+	Chain []int `json:"chain"`
+
+	// Blocker is an index into Report.Blockers, or nil if the main thread
+	// doesn't wait for a lock.
+	Blocker *int `json:"blocker,omitempty"`
+
+	// WaitingBehind has the other threads whose chains lead to the main thread.
+	WaitingBehind []int `json:"waiting_behind"`
+}
