@@ -7,6 +7,7 @@ import json { Json }
 import ./core/blockers
 import ./core/draft { Draft }
 import ./core/dump
+import ./core/history
 import ./core/layout
 import ./core/locks
 import ./core/main_thread
@@ -23,6 +24,7 @@ pub type Holder = locks.Holder
 pub type Blocker = blockers.Blocker
 pub type Cause = blockers.Cause
 pub type MainThread = main_thread.MainThread
+pub type Stuck = history.Stuck
 pub type Problem = layout.Problem
 
 // Lines are numbered from 1 in each upload.
@@ -37,6 +39,7 @@ pub type Reader {
   lines_read: Int = 0,
   draft: Draft? = none,
   is_skipping: Bool = false,  // This is true from a bad line until the next dump begins.
+  history: history.History = history.History(),
 }
 
 pub fn Reader.new() -> Reader { Reader {} }
@@ -60,7 +63,7 @@ pub fn Reader.push(edit self, chunk: [u8]) -> List<Event> {
 }
 
 // Ends the upload, and reports a dump that's still open as cut short. The reader can then be given
-// the next upload.
+// the next upload, whose first dump is compared with the last of this one.
 pub fn Reader.end_upload(edit self) -> List<Event> {
   var events = List<Event>()
 
@@ -119,5 +122,7 @@ fn Reader.refuse_line(edit self, problem: Problem, edit events: List<Event>) {
 fn Reader.end_dump(edit self, is_cut_short: Bool, edit events: List<Event>) {
   draft = @draft.take() else return
   label = copy draft.label
-  events.push(:report(report.analyze(label, is_cut_short, draft.finish(is_cut_short))))
+  events.push(
+    :report(report.analyze(label, is_cut_short, draft.finish(is_cut_short), edit @history))
+  )
 }

@@ -4,6 +4,7 @@ import json { Json }
 import ./blockers { Blocker }
 import ./chains
 import ./dump { Dump, Group, Thread, is_grouping }
+import ./history { History, Stuck, has_not_moved }
 import ./locks { Wait }
 import ./main_thread { MainThread }
 
@@ -22,6 +23,7 @@ pub type Report {
   pub readonly blockers: List<Blocker>,
 
   pub readonly main: MainThread?,  // This is none if no thread that was read is marked `main`.
+  pub readonly stuck: List<Stuck>,
 }
   // allow(slow-guard): Reports are written as JSON, and never read back.
   claim is_grouping(@groups, @threads)
@@ -44,7 +46,7 @@ spec fn is_main_chain(threads: [Thread], chain: [Size]) -> Bool {
     }
 }
 
-pub fn analyze(label: Str, is_cut_short: Bool, dump: Dump) -> Report {
+pub fn analyze(label: Str, is_cut_short: Bool, dump: Dump, edit past: History) -> Report {
   claim result.threads == dump.threads and result.groups == dump.groups
   claim every cycle: List<Size> {
     if locks.is_deadlock(dump.threads, cycle) {
@@ -56,6 +58,8 @@ pub fn analyze(label: Str, is_cut_short: Bool, dump: Dump) -> Report {
 
   claim (result.main is none) == dump.threads.all(thread => not thread.is_main)
   claim if result.main is some(main) { is_main_chain(dump.threads, main.chain) }
+  claim every stuck in result.stuck { has_not_moved(old past.previous, dump, stuck.thread) }
+  claim identical(past.previous, dump)
 
   waits = locks.find_waits(dump.threads)
   next = locks.link_threads(dump.threads, waits)
@@ -81,5 +85,6 @@ pub fn analyze(label: Str, is_cut_short: Bool, dump: Dump) -> Report {
     deadlocks: followed.cycles,
     blockers: found_blockers,
     main,
+    stuck: past.advance(dump, waits),
   }
 }

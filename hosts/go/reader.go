@@ -77,7 +77,8 @@ func (r *Reader) Push(chunk []byte) ([]Event, error) {
 }
 
 // EndUpload ends the upload, and reports a dump that is still open as cut
-// short. The Reader can then be given the next upload.
+// short. The Reader can then be given the next upload, whose first dump is
+// compared with the last of this one.
 func (r *Reader) EndUpload() ([]Event, error) {
 	return r.events(func(result *C.threaddump_Text) C.threaddump_TryStatus {
 		return C.threaddump_try_end_upload(&r.state.heap, &r.state.reader, result)

@@ -100,6 +100,13 @@ func TestMainThread(t *testing.T) {
 	expectEqual(t, events[1].Report.Main, nil)
 }
 
+func TestStuckAcrossUploads(t *testing.T) {
+	reader := open(t, Options{})
+	const dump = "dump;thread 0 idle;at poll;thread 1 running;at spin;end;"
+	expectEqual(t, upload(t, reader, dump)[0].Report.Stuck, []Stuck{})
+	expectEqual(t, upload(t, reader, dump)[0].Report.Stuck, []Stuck{{1, 2}})
+}
+
 func TestClosedReader(t *testing.T) {
 	reader := open(t, Options{})
 	reader.Close()

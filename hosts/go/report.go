@@ -33,6 +33,8 @@ type Report struct {
 
 	// Main is nil if no thread that was read is marked as the main one.
 	Main *MainThread `json:"main,omitempty"`
+
+	Stuck []Stuck `json:"stuck"`
 }
 
 // State is what a thread was doing.
@@ -128,4 +130,10 @@ type MainThread struct {
 
 	// WaitingBehind has the other threads whose chains lead to the main thread.
 	WaitingBehind []int `json:"waiting_behind"`
+}
+
+// Stuck is a thread that should be moving, and hasn't since the previous dump.
+type Stuck struct {
+	Thread int `json:"thread"`
+	Dumps  int `json:"dumps"` // how many in a row show it unchanged, counting this one
 }
