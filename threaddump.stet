@@ -3,6 +3,9 @@
 
 pub module
 
+// A panic would cost the service its reader, so each index and sum has to be proved safe.
+must only panic explicitly
+
 import json { Json }
 import ./core/blockers
 import ./core/draft { Draft }

@@ -42,6 +42,13 @@ pub spec fn is_end(next: [Size?], cycles: [List<Size>], thread: Int, end: End) -
   }
 }
 
+pub spec fn is_in_range(next: [Size?], cycles: [List<Size>], end: End) -> Bool {
+  match end {
+    :thread(last) => last < next.size
+    :cycle(at) => at < cycles.size
+  }
+}
+
 pub spec fn is_behind(place: Place, ahead: Place) -> Bool {
   place.end == ahead.end and place.distance == ahead.distance + 1
 }
@@ -77,6 +84,7 @@ pub fn follow(next: [Size?]) -> Chains {
   proved require is_closed(next)
   claim every cycle in result.cycles { is_cycle(next, cycle) }
   claim are_places(next, result.cycles, result.places)
+  claim every place in result.places { is_in_range(next, result.cycles, place.end) }
 
   var cycles = List<List<Size>>(), places = List<Place?>.filled(next.size, none)
   var is_visited = List.filled(next.size, false)
@@ -92,7 +100,18 @@ pub fn follow(next: [Size?]) -> Chains {
     place_the_rest(next, path, cycles, edit places)
   }
 
-  Chains { cycles, places: places.map(place => place else panic("every thread was visited")) }
+  chains = Chains {
+    cycles,
+    places: places.map(place => place else panic("every thread was visited")),
+  }
+
+  prove every thread in 0..next.size {
+    is_in_range(next, chains.cycles, chains.places[thread].end)
+  } by {
+    end_is_in_range(next, chains, thread)
+  }
+
+  chains
 }
 
 pub fn chain_from(next: [Size?], start: Size) -> List<Size> {
@@ -189,7 +208,7 @@ fn place_end(next: [Size?], path: [Size], edit cycles: List<List<Size>>, edit pl
 
 // Places the path's other threads, each one step behind the thread that it waits for.
 fn place_the_rest(next: [Size?], path: [Size], cycles: [List<Size>], edit places: [Place?]) {
-  proved require is_path(next, path) and are_places_so_far(next, cycles, places)
+  proved require is_closed(next) and is_path(next, path) and are_places_so_far(next, cycles, places)
   claim are_places_so_far(next, cycles, places)
   claim every thread in 0..next.size {
     (places[thread] is not none) == (path.has(thread) or (old places)[thread] is not none)
@@ -204,6 +223,7 @@ fn place_the_rest(next: [Size?], path: [Size], cycles: [List<Size>], edit places
     if places[thread] is not none { continue }
     to = next[thread] else panic("a thread with no next was placed as an end")
     ahead = places[to] else panic("threads are placed from the end backward")
-    places[thread] = Place { end: ahead.end, distance: ahead.distance + 1 }
+    distance = Size.of(ahead.distance + 1) else panic("a chain is no longer than its dump")
+    places[thread] = Place { end: ahead.end, distance }
   }
 }

@@ -1,4 +1,4 @@
-// Shows that placing every thread finds every cycle.
+// What follows once every thread has a place.
 
 part of chains
 
@@ -53,5 +53,15 @@ proof fn spreads(next: [Size?], path: [Size], cycle: [Size], from: Int, to: Int)
   if from < to {
     spreads(next, path, cycle, from, to - 1)
     stays_in(next, cycle, path[to - 1], path[to])
+  }
+}
+
+proof fn end_is_in_range(next: [Size?], chains: Chains, thread: Int) {
+  require are_places(next, chains.cycles, chains.places), 0 <= thread < next.size
+  claim is_in_range(next, chains.cycles, chains.places[thread].end)
+  decreases chains.places[thread].distance
+
+  if chains.places[thread].distance > 0 and next[thread] is some(to) {
+    end_is_in_range(next, chains, to)
   }
 }

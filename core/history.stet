@@ -12,6 +12,7 @@ pub type History {
   pub readonly previous: Dump = Dump(),
   dumps_unchanged: List<Int> = [],  // This has a count for each thread of the previous dump.
 }
+  claim @dumps_unchanged.size == @previous.threads.size
 
 pub fn History.new() -> History { History {} }
 
@@ -32,7 +33,12 @@ pub fn History.advance(edit self, take dump: Dump, waits: [Wait]) -> List<Stuck>
   claim identical(@previous, old dump)
 
   var earlier_by_id = Map<Str, Size>()
-  for at, thread in @previous.threads { earlier_by_id[thread.id] = at }
+  for at, thread in @previous.threads {
+    invariant every _, earlier in earlier_by_id { earlier < @previous.threads.size }
+
+    earlier_by_id[thread.id] = at
+  }
+
   wanted_locks = Set.of(waits.map(wait => wait.lock))
 
   var stuck = List<Stuck>(), dumps_unchanged = List<Int>()
@@ -40,7 +46,7 @@ pub fn History.advance(edit self, take dump: Dump, waits: [Wait]) -> List<Stuck>
     var dumps = 1
     if earlier_by_id.get(thread.id) is some(earlier)
         and is_unchanged(@previous, earlier, dump, at) {
-      dumps += @dumps_unchanged[earlier]
+      dumps = @dumps_unchanged[earlier].checked_add(1) else panic("under 2^63 dumps were read")
       if should_be_moving(thread, dump.stack_of(at).frames, wanted_locks) {
         stuck.push(Stuck { thread: at, dumps })
       }
@@ -55,6 +61,8 @@ pub fn History.advance(edit self, take dump: Dump, waits: [Wait]) -> List<Stuck>
 
 // The name is compared too, since a system may give a dead thread's id to a new one.
 fn is_unchanged(earlier: Dump, earlier_at: Size, later: Dump, later_at: Size) -> Bool {
+  require earlier_at < earlier.threads.size, later_at < later.threads.size
+
   was = earlier.threads[earlier_at]
   now = later.threads[later_at]
   stack = later.stack_of(later_at)
