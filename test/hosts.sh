@@ -1,8 +1,36 @@
 #!/bin/sh
-# Builds the library for Go, and runs the Go tests. It runs in the package's folder.
+# Builds the library for Go, and runs the Go tests and the built caller. It runs in the package's
+# folder.
 set -e
 
 stet build hosts/bridge.stet --lib c --name threaddump -o hosts/go/lib
 cd hosts/go
 go vet ./...
 go test -race -count=1 ./...
+
+work=$(mktemp -d)
+trap 'rm -r "$work"' EXIT
+go build -o "$work/triage" ./cmd/triage
+
+# A bad line makes the caller exit with 1.
+status=0
+echo junk | "$work/triage" 2> "$work/log" || status=$?
+test "$status" = 1
+grep -q '^stdin:1: ' "$work/log"
+
+# Two dumps of 200,000 threads that are all in one deadlock. The second has no end.
+awk -v threads=200000 'BEGIN {
+  for (dump = 1; dump <= 2; dump++) {
+    print "dump " dump
+    for (t = 0; t < threads; t++) {
+      print "thread " t " blocked"
+      if (t == 0) print "main"
+      print "holds l" t "\nwaits l" (t + 1) % threads "\nat step" t % 100 "\nat run"
+    }
+    if (dump == 1) print "end"
+  }
+}' | "$work/triage" > "$work/out"
+grep -qx 'dump 2: 200000 threads, cut short' "$work/out"
+test "$(grep -c '200000 threads held up by the deadlock' "$work/out")" = 2
+test "$(grep -c 'stuck for 2 dumps' "$work/out")" = 199999
+test "$(grep -c 'stack of 2000 threads' "$work/out")" = 199
