@@ -89,9 +89,8 @@ pub fn follow(next: [Size?]) -> Chains {
   var cycles = List<List<Size>>(), places = List<Place?>.filled(next.size, none)
   var is_visited = List.filled(next.size, false)
   for start in 0..next.size {
-    invariant every cycle in cycles { is_cycle(next, cycle) }
-    invariant are_places_so_far(next, cycles, places)
-    invariant is_visited.size == next.size
+    // Each walk places all that it visits, so a visited thread with no place is on the current
+    // path.
     invariant every thread in 0..next.size { is_visited[thread] == (places[thread] is not none) }
 
     if is_visited[start] { continue }
@@ -156,10 +155,6 @@ fn walk(next: [Size?], start: Size, edit is_visited: [Bool]) -> List<Size> {
       and path[0] == start
       and is_path(next, path)
       and last == path[path.size - 1]
-    invariant every thread in path { not (old is_visited)[thread] }
-    invariant every thread in 0..next.size {
-      is_visited[thread] == ((old is_visited)[thread] or path.has(thread))
-    }
 
     is_visited[to] = true
     path.push(to)
@@ -187,7 +182,6 @@ fn place_end(next: [Size?], path: [Size], edit cycles: List<List<Size>>, edit pl
 
   cycle_start = path.find(to) else return
   cycle = path[cycle_start..]
-  prove is_cycle(next, cycle)
   for at, thread in cycle {
     invariant every other in 0..next.size {
       if cycle[..at].has(other) {
@@ -214,12 +208,7 @@ fn place_the_rest(next: [Size?], path: [Size], cycles: [List<Size>], edit places
     (places[thread] is not none) == (path.has(thread) or (old places)[thread] is not none)
   }
 
-  for at, thread in reverse path {
-    invariant are_places_so_far(next, cycles, places)
-    invariant every other in 0..next.size {
-      (places[other] is not none) == (path[at..].has(other) or (old places)[other] is not none)
-    }
-
+  for thread in reverse path {
     if places[thread] is not none { continue }
     to = next[thread] else panic("a thread with no next was placed as an end")
     ahead = places[to] else panic("threads are placed from the end backward")

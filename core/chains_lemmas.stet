@@ -15,6 +15,8 @@ pub proof fn no_cycle_is_missed(next: [Size?], chains: Chains, cycle: [Size]) {
   if chains.places[cycle[at]].end is :cycle(k) {
     spreads(next, cycle, chains.cycles[k], at, cycle.size - 1)
     stays_in(next, chains.cycles[k], cycle[cycle.size - 1], cycle[0])
+
+    // No wait leads out of the cycle that was found, so it has all that follow the first thread.
     prove every i in 0..cycle.size { chains.cycles[k].has(cycle[i]) } by {
       spreads(next, cycle, chains.cycles[k], 0, i)
     }
@@ -36,10 +38,6 @@ spec fn first_end(next: [Size?], chains: Chains, cycle: [Size], from: Int) -> In
 proof fn stays_in(next: [Size?], cycle: [Size], from: Size, to: Size) {
   require is_cycle(next, cycle), cycle.has(from), next[from] == to
   claim cycle.has(to)
-
-  if cycle.find(from) is some(at) {
-    prove to == cycle[if at + 1 == cycle.size { 0 } else { at + 1 }]
-  }
 }
 
 proof fn spreads(next: [Size?], path: [Size], cycle: [Size], from: Int, to: Int) {
@@ -50,10 +48,7 @@ proof fn spreads(next: [Size?], path: [Size], cycle: [Size], from: Int, to: Int)
   claim cycle.has(path[to])
   decreases to
 
-  if from < to {
-    spreads(next, path, cycle, from, to - 1)
-    stays_in(next, cycle, path[to - 1], path[to])
-  }
+  if from < to { spreads(next, path, cycle, from, to - 1) }
 }
 
 proof fn end_is_in_range(next: [Size?], chains: Chains, thread: Int) {

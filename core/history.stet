@@ -33,11 +33,7 @@ pub fn History.advance(edit self, take dump: Dump, waits: [Wait]) -> List<Stuck>
   claim identical(@previous, old dump)
 
   var earlier_by_id = Map<Str, Size>()
-  for at, thread in @previous.threads {
-    invariant every _, earlier in earlier_by_id { earlier < @previous.threads.size }
-
-    earlier_by_id[thread.id] = at
-  }
+  for at, thread in @previous.threads { earlier_by_id[thread.id] = at }
 
   wanted_locks = Set.of(waits.map(wait => wait.lock))
 

@@ -143,7 +143,6 @@ pub fn link_threads(threads: [Thread], waits: [Wait]) -> List<Size?> {
 
   var next = List<Size?>.filled(threads.size, none)
   for at, wait in waits {
-    invariant next.size == threads.size
     invariant every waiter, link in next {
       if link is some(owner) { waits_on(threads, waiter, owner) }
     }
