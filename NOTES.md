@@ -13,3 +13,12 @@
 5. A dump that is cut short is still reported, and says that it was cut. Half a line or half a stack is never taken for a whole one.
 6. The reports don't depend on how the text was split into chunks.
 7. No upload crashes the service, however damaged it is.
+
+## Other rules
+- Threads are grouped by their frames alone, compared byte for byte. Their states, names and locks play no part.
+- A thread that is missing or cut off in one dump starts its count of unchanged dumps again.
+- A thread's held locks are reported sorted, each once.
+- Invalid UTF-8 in a thread's name or a dump's label becomes U+FFFD. In an id, a lock or a frame, it makes the line bad.
+- A byte order mark at the start of a line is ignored.
+- Half a line that isn't inside a dump is reported as a bad line, since no report would show that it was dropped.
+- Groups are in the order that they first appear. Blockers that hold up equally many are in the order of their first waiter.
