@@ -184,7 +184,12 @@ fn expect_report(report: Report, model: Snapshot) {
   expect report.is_cut_short == model.is_cut_short
   expect report.threads.map(thread => thread.id) == all.map(at => "{at}")
   expect report.groups.sum(group => group.threads.size) == all.size
+  expect report.groups.map(group => group.threads[0]).is_sorted()
   for at, thread in report.threads {
+    sample = model.threads[at]
+    expect thread.state == sample.state and thread.is_main == sample.is_main
+    expect thread.holds
+      == Name.all.filter(lock => sample.holds.has(lock)).map(lock => copy lock.name).sorted()
     expect report.groups[thread.group].stack == model.stack(at)
     expect report.groups[thread.group].threads
       == model.matching(other => model.stack(other) == model.stack(at))
@@ -196,7 +201,7 @@ fn expect_report(report: Report, model: Snapshot) {
   for cycle in report.deadlocks { expect cycle == model.chain(cycle[0]) }
 
   expect report.blockers.sum(blocker => blocker.held_up.size) == report.waits.size
-  expect report.blockers.map(blocker => -blocker.held_up.size).is_sorted()
+  expect report.blockers.map(blocker => (-blocker.held_up.size, blocker.held_up[0])).is_sorted()
   expect report.blockers.flat_map(blocker => blocker.held_up).sorted()
     == report.waits.map(wait => wait.thread)
   for blocker in report.blockers {

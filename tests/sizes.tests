@@ -1,0 +1,90 @@
+// Generated inputs are small, so these dumps are written by hand to be as large as real ones.
+
+import threaddump { Stack, State, Stuck, Thread }
+import ./helpers { events_of, report_of, reports_of }
+
+// A line for each number below the count. A semicolon stands for a line break.
+fn numbered(count: Size, line: fn(Size) -> Text) -> Text {
+  List<Text>.filled_by(count, at => line(at)).join(";")
+}
+
+// Each thread has its own number of frames and locks, and some have hundreds.
+fn frames_of(at: Size) -> List<Text> {
+  List.filled_by(at * 7 % 300, depth => "app.Worker{at % 5}.step(Worker.java:{depth})")
+}
+
+fn locks_of(at: Size) -> List<Text> { List.filled_by(at % 130, n => "0x{at}-{n.zero_pad(3)}") }
+
+test "every line of a dump of ordinary size is in its report" {
+  threads = List.filled_by(400, at => Thread {
+    id: "0x{at.hex(12)}",
+    state: State.all[at % 3],
+    name: "pool-{at / 50} worker {at}",
+    is_main: at == 333,
+    holds: locks_of(at),
+    waits_for: if at % 2 == 0 { none } else { "0x{at - 1}-000" },
+    group: at % 300,
+  })
+
+  var upload = "dump\n"
+  for at, thread in threads {
+    upload.add("thread {thread.id} {thread.state.name} {thread.name}\n")
+    for frame in frames_of(at) { upload.add("  at {frame}\n") }
+    for lock in reverse thread.holds { upload.add("  holds {lock}\n") }
+    if thread.waits_for is some(lock) { upload.add("  waits {lock}\n") }
+    if thread.is_main { upload.add("  main\n") }
+  }
+
+  report = reports_of("{upload}end\n")[0]
+  expect report.threads == threads
+  expect report.groups.map(group => group.stack)
+    == List.filled_by(300, at => Stack { frames: frames_of(at) })
+}
+
+test "stacks that differ only in one deep frame aren't folded, and their thread has moved" {
+  changed = each(0, 64, 1024, 4999)
+  was = numbered(5000, depth => "at f{depth}")
+  now = numbered(5000, depth => if depth == changed { "at other" } else { "at f{depth}" })
+  upload = "dump;thread 1 running;{was};thread 2 running;{was};end;"
+    + "dump;thread 1 running;{was};thread 2 running;{now};end;"
+
+  reports = reports_of(upload.replace(";", "\n"))
+  expect reports.map(report => report.groups.size) == [1, 2]
+  expect reports[1].stuck == [Stuck { thread: 0, dumps: 2 }]
+}
+
+test "a deadlock is found through any of a thread's many locks" {
+  holds = numbered(2000, n => "holds l{n}")
+  report = report_of(
+    "thread 1 blocked;{holds};waits a;thread 2 blocked;holds a;waits l{each(0, 4, 999, 1999)}"
+  )
+
+  expect report.deadlocks == [[0, 1]]
+}
+
+test "an id that repeats is noticed, however late it first came" {
+  threads = numbered(3000, id => "thread {id} idle")
+  upload = "dump;{threads};thread {each(0, 64, 2999)} idle;end;"
+  [:report(report), :bad_line(bad)] = events_of(upload.replace(";", "\n")) else panic("no bad line")
+  expect report.is_cut_short and report.threads.size == 3000
+  expect bad.number == 3002 and bad.problem == :repeated_id
+}
+
+test "long words that differ only at their ends are kept apart" {
+  long = "x".repeat(70_000)
+  report = report_of(
+    "thread {long}1 blocked {long};at {long}1;waits {long}1;"
+      + "thread {long}2 running;at {long}2;holds {long}2"
+  )
+
+  expect report.threads[0].name == long
+  expect report.groups.map(group => group.stack.frames) == [["{long}1"], ["{long}2"]]
+  expect report.waits.map(wait => wait.owner) == [:unknown]
+}
+
+test "a thread is counted as stuck through hundreds of dumps" {
+  reports = reports_of("dump\nthread 1 running\nat spin\nend\n".repeat(300))
+  for at in 1..300 {
+    expect reports[at].stuck == [Stuck { thread: 0, dumps: at + 1 }]
+  }
+}
