@@ -1,6 +1,7 @@
 // Parses one line of the layout that README.md documents.
 
 import json { Json }
+import ./meaning
 
 pub type State = running | blocked | idle
 pub State is Json
@@ -39,6 +40,9 @@ const spaces = ascii_set(" \t")
 const byte_order_mark = "\u{feff}"
 
 pub fn parse(line: [u8]) -> Line fails Problem {
+  claim if succeeds { meaning.of_text(line) == meaning.of_line(result) }
+  claim if fails problem { meaning.of_text(line) == :bad(problem) }
+
   text = (line.strip_prefix(byte_order_mark) else line).trim()
   if text.is_empty() or text.starts_with("#") { return :blank }
 
@@ -58,10 +62,18 @@ pub fn parse(line: [u8]) -> Line fails Problem {
 
 // Whether a line can be trusted without its line break. Only `end` can, or one that says nothing.
 pub fn is_whole_without_break(line: [u8]) -> Bool {
+  claim result == (meaning.of_text(line) is :blank | :end)
+
   (parse(line) catch _ { return false }) is :blank | :end
 }
 
 fn parse_heading(text: [u8]) -> Heading fails Problem {
+  claim if succeeds {
+    meaning.of_heading(text) == :thread(result.id, result.state, result.name)
+  }
+
+  claim if fails problem { meaning.of_heading(text) == :bad(problem) }
+
   (id, rest) = split_word(text)
   (state, name) = split_word(rest)
   Heading {
@@ -74,6 +86,8 @@ fn parse_heading(text: [u8]) -> Heading fails Problem {
 
 // Returns the first word, and what follows the spaces after it.
 fn split_word(text: [u8]) -> ([u8], [u8]) {
+  claim result.0 == meaning.first_word(text) and result.1 == meaning.after_first_word(text)
+
   word_end = text.find_in(spaces) else text.size
   (text[..word_end], text[text.skip(word_end, spaces)..])
 }
