@@ -2,6 +2,8 @@
 
 import ./dump { Dump, Entry }
 import ./layout { Heading, Problem }
+import ./meaning { Meaning }
+import ./written { Written, after, are_read_as, is_read_as, refusal }
 
 pub type Draft {
   pub readonly label: Text,
@@ -9,53 +11,105 @@ pub type Draft {
   entry: Entry? = none,  // This is the latest thread, which may have more lines to come.
   ids: Set<Text> = Set(),
   has_main: Bool = false,
+  pub readonly written: ProofOnly<List<Written>> = proof_only([]),
+}
+  claim if @entry is some(entry) {
+    @written.size > 0 and is_entry_of(@written[@written.size - 1], entry)
+  } else {
+    @written.size == 0
+  }
+
+  claim are_read_as(@written[..max(@written.size - 1, 0)], false, @dump.threads, @dump.groups)
+  claim every id: Text { @ids.has(id) == @written.any(thread => thread.id == id) }
+  claim @has_main == @written.any(thread => thread.is_main)
+  claim @written.all_distinct(thread => thread.id)
+
+spec fn is_entry_of(thread: Written, entry: Entry) -> Bool {
+  entry.heading.id == thread.id
+    and entry.heading.state == thread.state
+    and entry.heading.name == thread.name
+    and entry.is_main == thread.is_main
+    and entry.holds == thread.holds
+    and entry.waits_for == thread.waits_for
+    and entry.stack.frames == thread.frames
 }
 
-pub fn Draft.new(take label: Text) -> Draft { Draft { label } }
+// The draft took the line in, or else refused it for the right reason and didn't change.
+spec fn has_read(was: Draft, line: Meaning, now: Draft, problem: Problem?) -> Bool {
+  problem == refusal(was.written, line)
+    and now.label == was.label
+    and now.written == if problem is none { after(was.written, line) } else { was.written }
+}
+
+pub fn Draft.new(take label: Text) -> Draft {
+  claim result.label == old label and result.written.size == 0
+
+  Draft { label }
+}
 
 pub fn Draft.start_thread(edit self, take heading: Heading) fails Problem {
+  spec line = Meaning.thread((old heading).id, (old heading).state, (old heading).name)
+  claim has_read(old self, line, self, if fails problem { problem } else { none })
+
   // Two dumps may have run together, and their waits could make up a cycle that never existed.
   if @ids.has(heading.id) { fail :repeated_id }
 
   @ids.add(heading.id)
-  @end_thread(is_cut_off: false)
+  if @entry.take() is some(entry) { add_thread(edit @dump, entry, is_cut_off: false) }
   @entry = Entry { heading }
+  @written = proof_only(after(@written, line))
 }
 
 pub fn Draft.mark_main(edit self) fails Problem {
+  claim has_read(old self, :main, self, if fails problem { problem } else { none })
+
   edit entry = @entry else fail :outside_thread
   if @has_main { fail :second_main }
   entry.is_main = true
   @has_main = true
+  @written = proof_only(after(@written, :main))
 }
 
 pub fn Draft.add_frame(edit self, take frame: Text) fails Problem {
+  spec line = Meaning.at(old frame)
+  claim has_read(old self, line, self, if fails problem { problem } else { none })
+
   edit entry = @entry else fail :outside_thread
   entry.stack.frames.push(frame)
+  @written = proof_only(after(@written, line))
 }
 
 pub fn Draft.add_hold(edit self, take lock: Text) fails Problem {
+  spec line = Meaning.holds(old lock)
+  claim has_read(old self, line, self, if fails problem { problem } else { none })
+
   edit entry = @entry else fail :outside_thread
   entry.holds.push(lock)
+  @written = proof_only(after(@written, line))
 }
 
 pub fn Draft.set_wait(edit self, take lock: Text) fails Problem {
+  spec line = Meaning.waits(old lock)
+  claim has_read(old self, line, self, if fails problem { problem } else { none })
+
   edit entry = @entry else fail :outside_thread
   if entry.waits_for is not none { fail :second_wait }
   entry.waits_for = lock
+  @written = proof_only(after(@written, line))
 }
 
 pub fn Draft.finish(take self, is_cut_short: Bool) -> Dump {
-  @end_thread(is_cut_off: is_cut_short)
+  claim are_read_as(old @written, is_cut_short, result.threads, result.groups)
+
+  if @entry.take() is some(entry) { add_thread(edit @dump, entry, is_cut_off: is_cut_short) }
   @dump
 }
 
-fn Draft.end_thread(edit self, is_cut_off: Bool) {
-  var entry = @entry.take() else return
+fn add_thread(edit dump: Dump, take entry: Entry, is_cut_off: Bool) {
   entry.stack.is_cut_off = is_cut_off
 
   // A lock that was entered twice is held once, and the order of locks means nothing.
   entry.holds.sort()
   entry.holds.dedup()
-  @dump.add(entry)
+  dump.add(entry)
 }

@@ -73,6 +73,10 @@ pub fn Dump.add(edit self, take entry: Entry) {
   claim every at in 0..added { @stack_of(at) == (old self).stack_of(at) }
   claim @threads[added].holds == (old entry).holds
   claim @threads[added].waits_for == (old entry).waits_for
+  claim @threads[added].is_main == (old entry).is_main
+  claim @threads[added].id == (old entry).heading.id
+  claim @threads[added].state == (old entry).heading.state
+  claim @threads[added].name == (old entry).heading.name
 
   Entry { heading, is_main, holds, waits_for, stack } = take entry
   group = @group_by_stack.get_or_insert(stack, @groups.size)
