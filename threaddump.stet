@@ -6,12 +6,11 @@ pub module
 // A panic would cost the service its reader, so each index and sum has to be proved safe.
 must only panic explicitly
 
-import json { Json }
 import ./core/blockers
-import ./core/draft { Draft }
 import ./core/dump
 import ./core/history
 import ./core/layout
+import ./core/lines { LineReader }
 import ./core/locks
 import ./core/main_thread
 import ./core/report
@@ -29,21 +28,11 @@ pub type Cause = blockers.Cause
 pub type MainThread = main_thread.MainThread
 pub type Stuck = history.Stuck
 pub type Problem = layout.Problem
-
-// Lines are numbered from 1 in each upload.
-pub data BadLine { number: Int, problem: Problem, message: Text }
-
-pub type Event = report(Report) | bad_line(BadLine)
-pub Event is Json
+pub type BadLine = lines.BadLine
+pub type Event = lines.Event
 
 // Reads the uploads of one process, oldest first.
-pub type Reader {
-  unfinished_line: List<u8> = [],
-  lines_read: Int = 0,
-  draft: Draft? = none,
-  is_skipping: Bool = false,  // This is true from a bad line until the next dump begins.
-  history: history.History = history.History(),
-}
+pub type Reader { unfinished_line: List<u8> = [], lines: LineReader = LineReader() }
 
 pub fn Reader.new() -> Reader { Reader {} }
 
@@ -53,9 +42,9 @@ pub fn Reader.push(edit self, chunk: [u8]) -> List<Event> {
   var events = List<Event>(), rest = chunk
   while rest.find('\n') is some(line_end) {
     if @unfinished_line.is_empty() {
-      @read_line(rest[..line_end], edit events)
+      @lines.read(rest[..line_end], edit events)
     } else {
-      @read_line(concat([replace(edit @unfinished_line, []), rest[..line_end]]), edit events)
+      @lines.read(concat([replace(edit @unfinished_line, []), rest[..line_end]]), edit events)
     }
 
     rest = rest[line_end + 1..]
@@ -68,64 +57,5 @@ pub fn Reader.push(edit self, chunk: [u8]) -> List<Event> {
 // Ends the upload, and reports a dump that's still open as cut short. The reader can then be given
 // the next upload, whose first dump is compared with the last of this one.
 pub fn Reader.end_upload(edit self) -> List<Event> {
-  var events = List<Event>()
-
-  // A line with no line break can't be trusted: `waits db` may be half of `waits db_pool`.
-  last_line = replace(edit @unfinished_line, [])
-  if layout.is_whole_without_break(last_line) {
-    @read_line(last_line, edit events)
-  } else if @draft is none {
-    @lines_read += 1
-    @refuse_line(:unfinished, edit events)
-  }
-
-  @end_dump(is_cut_short: true, edit events)
-  @lines_read = 0
-  @is_skipping = false
-  events
-}
-
-fn Reader.read_line(edit self, text: [u8], edit events: List<Event>) {
-  @lines_read += 1
-  @apply(layout.parse(text), edit events) catch problem { @refuse_line(problem, edit events) }
-}
-
-fn Reader.apply(edit self, take line: layout.Line, edit events: List<Event>) fails Problem {
-  match take line {
-    :blank => {}
-    :dump(label) => {
-      @end_dump(is_cut_short: true, edit events)
-      @draft = Draft(label)
-      @is_skipping = false
-    }
-    :thread(heading) => @open_draft().start_thread(heading)
-    :main => @open_draft().mark_main()
-    :at(frame) => @open_draft().add_frame(frame)
-    :holds(lock) => @open_draft().add_hold(lock)
-    :waits(lock) => @open_draft().set_wait(lock)
-    :end => {
-      if @draft is none { fail :outside_dump }
-      @end_dump(is_cut_short: false, edit events)
-    }
-  }
-}
-
-fn Reader.open_draft(self) -> edit Draft fails Problem { @draft else fail :outside_dump }
-
-// The bad line may have been the start of another thread or dump. Reading on could give a lock to
-// the wrong thread, or mix two dumps, so the dump is cut short here.
-fn Reader.refuse_line(edit self, problem: Problem, edit events: List<Event>) {
-  if @is_skipping { return }
-
-  @end_dump(is_cut_short: true, edit events)
-  events.push(:bad_line(BadLine { number: @lines_read, problem, message: problem.message }))
-  @is_skipping = true
-}
-
-fn Reader.end_dump(edit self, is_cut_short: Bool, edit events: List<Event>) {
-  draft = @draft.take() else return
-  label = copy draft.label
-  events.push(
-    :report(report.analyze(label, is_cut_short, draft.finish(is_cut_short), edit @history))
-  )
+  @lines.end_upload(replace(edit @unfinished_line, []))
 }
