@@ -4,7 +4,10 @@ import json { Json }
 import ./draft { Draft }
 import ./history { History }
 import ./layout { Line, Problem }
+import ./meaning
 import ./report { Report }
+import ./transcript { Outcome, Transcript }
+import ./written { are_read_as, threads_in }
 
 // Lines are numbered from 1 in each upload.
 pub data BadLine { number: Int, problem: Problem, message: Text }
@@ -12,39 +15,99 @@ pub data BadLine { number: Int, problem: Problem, message: Text }
 pub type Event = report(Report) | bad_line(BadLine)
 pub Event is Json
 
+// A report has its passage's threads, and no others.
+pub spec fn is_event_for(outcome: Outcome, event: Event) -> Bool {
+  opaque
+  match outcome {
+    :dump(passage, is_cut_short) => event is :report(found)
+      and found.label == passage.label
+      and found.is_cut_short == is_cut_short
+      and are_read_as(threads_in(passage.lines), is_cut_short, found.threads, found.groups)
+    :bad_line(number, problem) => event is :bad_line(bad)
+      and bad.number == number
+      and bad.problem == problem
+      and bad.message == problem.message
+  }
+}
+
+// There is one event for each outcome that was added, in order.
+pub spec fn are_events_for(was: Transcript, now: Transcript, events: [Event]) -> Bool {
+  was.outcomes.is_prefix_of(now.outcomes)
+    and now.outcomes.size == was.outcomes.size + events.size
+    and every i, event in events { is_event_for(now.outcomes[was.outcomes.size + i], event) }
+}
+
 pub type LineReader {
   lines_read: Int = 0,
   draft: Draft? = none,
   is_skipping: Bool = false,  // This is true from a bad line until the next dump begins.
   history: History = History(),
+  pub readonly transcript: ProofOnly<Transcript> = proof_only(Transcript {}),
+}
+  claim @lines_read == @transcript.line_count and @is_skipping == @transcript.is_skipping
+  claim not @is_skipping or @draft is none
+  claim if @transcript.open is some(passage) {
+    @draft is some(open)
+      and open.label == passage.label
+      and open.written == threads_in(passage.lines)
+  } else {
+    @draft is none
+  }
+
+// Between these two states of a reader, it added just the right events to the list.
+pub spec fn has_added(was: LineReader, earlier: [Event], now: LineReader, events: [Event]) -> Bool {
+  earlier.is_prefix_of(events)
+    and are_events_for(was.transcript, now.transcript, events[earlier.size..])
 }
 
-pub fn LineReader.new() -> LineReader { LineReader {} }
+pub fn LineReader.new() -> LineReader {
+  claim result.transcript == Transcript {}
+
+  LineReader {}
+}
 
 pub fn LineReader.read(edit self, text: [u8], edit events: List<Event>) {
-  @lines_read += 1
+  claim @transcript == (old @transcript).after(meaning.of_text(text))
+  claim has_added(old self, old events, self, events)
+
+  @count_line()
   @apply(layout.parse(text), edit events) catch problem { @refuse_line(problem, edit events) }
 }
 
 // The last line is whatever came after the upload's last line break.
 pub fn LineReader.end_upload(edit self, last_line: [u8]) -> List<Event> {
+  claim are_events_for(old @transcript, (old @transcript).ended(meaning.of_text(last_line)), result)
+  claim @transcript == Transcript {}
+
   var events = List<Event>()
 
   // A line with no line break can't be trusted: `waits db` may be half of `waits db_pool`.
   if layout.is_whole_without_break(last_line) {
     @read(last_line, edit events)
   } else if @draft is none {
-    @lines_read += 1
+    @count_line()
     @refuse_line(:unfinished, edit events)
   }
 
   @end_dump(is_cut_short: true, edit events)
   @lines_read = 0
   @is_skipping = false
+  @transcript = proof_only(Transcript {})
   events
 }
 
+fn LineReader.count_line(edit self) {
+  @lines_read += 1
+  @transcript = proof_only(Transcript { ..@transcript, line_count: @lines_read })
+}
+
 fn LineReader.apply(edit self, take line: Line, edit events: List<Event>) fails Problem {
+  spec said = meaning.of_line(old line)
+  spec was = old @transcript
+  claim was.refusal(said) == if fails problem { problem } else { none }
+  claim @transcript == if succeeds { was.accepted(said) } else { was }
+  claim has_added(old self, old events, self, events)
+
   match take line {
     :blank => {}
     :dump(label) => {
@@ -62,6 +125,8 @@ fn LineReader.apply(edit self, take line: Line, edit events: List<Event>) fails 
       @end_dump(is_cut_short: false, edit events)
     }
   }
+
+  @transcript = proof_only(was.accepted(said))
 }
 
 fn LineReader.open_draft(self) -> edit Draft fails Problem { @draft else fail :outside_dump }
@@ -69,17 +134,26 @@ fn LineReader.open_draft(self) -> edit Draft fails Problem { @draft else fail :o
 // The bad line may have been the start of another thread or dump. Reading on could give a lock to
 // the wrong thread, or mix two dumps, so the dump is cut short here.
 fn LineReader.refuse_line(edit self, problem: Problem, edit events: List<Event>) {
+  claim @transcript == (old @transcript).refused(problem)
+  claim has_added(old self, old events, self, events)
+
   if @is_skipping { return }
 
   @end_dump(is_cut_short: true, edit events)
   events.push(:bad_line(BadLine { number: @lines_read, problem, message: problem.message }))
   @is_skipping = true
+  @transcript = proof_only((old @transcript).refused(problem))
 }
 
 fn LineReader.end_dump(edit self, is_cut_short: Bool, edit events: List<Event>) {
+  claim @transcript == (old @transcript).closed(is_cut_short)
+  claim has_added(old self, old events, self, events)
+
   draft = @draft.take() else return
   label = copy draft.label
   events.push(
     :report(report.analyze(label, is_cut_short, draft.finish(is_cut_short), edit @history))
   )
+
+  @transcript = proof_only(@transcript.closed(is_cut_short))
 }

@@ -47,6 +47,7 @@ spec fn is_main_chain(threads: [Thread], chain: [Size]) -> Bool {
 }
 
 pub fn analyze(label: Str, is_cut_short: Bool, dump: Dump, edit past: History) -> Report {
+  claim result.label == label and result.is_cut_short == is_cut_short
   claim result.threads == dump.threads and result.groups == dump.groups
   claim every cycle: List<Size> {
     if locks.is_deadlock(dump.threads, cycle) {

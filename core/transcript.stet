@@ -1,0 +1,79 @@
+// How the lines of an upload divide into dumps and bad lines, by the layout in README.md.
+// LineReader is proved to agree with this.
+
+import ./layout { Problem }
+import ./meaning { Meaning }
+import ./written
+
+// A dump's lines are those after its `dump` line, which has this number.
+pub spec data Passage { number: Int, label: Text, lines: List<Meaning> = [] }
+
+// The reader has to give one event for each of these.
+pub spec type Outcome = dump(Passage, is_cut_short: Bool) | bad_line(number: Int, Problem)
+
+pub spec data Transcript {
+  line_count: Int = 0,
+  outcomes: List<Outcome> = [],
+  open: Passage? = none,
+  is_skipping: Bool = false,
+}
+
+pub spec fn of_lines(lines: [Meaning]) -> Transcript {
+  last = lines.last() else return Transcript {}
+  of_lines(lines[..lines.size - 1]).after(last)
+}
+
+pub spec fn Transcript.after(self, line: Meaning) -> Transcript {
+  counted = Transcript { ..self, line_count: @line_count + 1 }
+  if @refusal(line) is some(problem) { counted.refused(problem) } else { counted.accepted(line) }
+}
+
+// The upload has ended with this line, which has no line break. Only `end` counts without one.
+pub spec fn Transcript.ended(self, last: Meaning) -> Transcript {
+  if last is :blank | :end { return @after(last).closed(is_cut_short: true) }
+  if @open is none { @after(:bad(:unfinished)) } else { @closed(is_cut_short: true) }
+}
+
+pub spec fn Transcript.refusal(self, line: Meaning) -> Problem? {
+  if @open is some(passage) {
+    return written.refusal(written.threads_in(passage.lines), line)
+  }
+
+  match line {
+    :blank | :dump(_) => none
+    :bad(problem) => problem
+    else => :outside_dump
+  }
+}
+
+pub spec fn Transcript.accepted(self, line: Meaning) -> Transcript {
+  match line {
+    :dump(label) => Transcript {
+      ..@closed(is_cut_short: true),
+      open: Passage { number: @line_count, label },
+      is_skipping: false,
+    }
+    :end => @closed(is_cut_short: false)
+    else => if @open is some(passage) {
+      Transcript { ..self, open: Passage { ..passage, lines: passage.lines + [line] } }
+    } else {
+      self
+    }
+  }
+}
+
+pub spec fn Transcript.refused(self, problem: Problem) -> Transcript {
+  if @is_skipping { return self }
+
+  cut = @closed(is_cut_short: true)
+  Transcript {
+    ..cut,
+    outcomes: cut.outcomes + [:bad_line(@line_count, problem)],
+    is_skipping: true,
+  }
+}
+
+pub spec fn Transcript.closed(self, is_cut_short: Bool) -> Transcript {
+  passage = @open else return self
+  Transcript { ..self, outcomes: @outcomes + [:dump(passage, is_cut_short)], open: none }
+}
