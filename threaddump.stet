@@ -10,10 +10,11 @@ import ./core/blockers
 import ./core/dump
 import ./core/history
 import ./core/layout
-import ./core/lines { LineReader }
+import ./core/lines { LineReader, are_events_for }
 import ./core/locks
 import ./core/main_thread
 import ./core/report
+import ./core/transcript { last_line, of_upload, so_far }
 
 pub type Report = report.Report
 pub type Thread = dump.Thread
@@ -32,30 +33,55 @@ pub type BadLine = lines.BadLine
 pub type Event = lines.Event
 
 // Reads the uploads of one process, oldest first.
-pub type Reader { unfinished_line: List<u8> = [], lines: LineReader = LineReader() }
+pub type Reader {
+  unfinished_line: List<u8> = [],
+  lines: LineReader = LineReader(),
+  upload: ProofOnly<List<u8>> = proof_only([]),  // This is all of the current upload so far.
+}
+  claim @lines.transcript == so_far(@upload) and @unfinished_line == last_line(@upload)
 
-pub fn Reader.new() -> Reader { Reader {} }
+pub fn Reader.new() -> Reader {
+  claim result.upload.size == 0
+
+  Reader {}
+}
 
 // Reads the next bytes of an upload, which may stop anywhere, even inside a character. Returns an
 // event for each dump that ended in them, and for each bad line.
 pub fn Reader.push(edit self, chunk: [u8]) -> List<Event> {
+  // The events are those that the text calls for, wherever it was split.
+  claim @upload == old @upload + chunk
+  claim are_events_for(so_far(old @upload), so_far(@upload), result)
+
   var events = List<Event>(), rest = chunk
   while rest.find('\n') is some(line_end) {
+    invariant @upload + rest == old @upload + chunk
+    invariant @lines.transcript == so_far(@upload) and @unfinished_line == last_line(@upload)
+    invariant are_events_for(old @lines.transcript, @lines.transcript, events)
+
+    proof transcript.a_break_ends_the_line(@upload, rest[..line_end])
     if @unfinished_line.is_empty() {
       @lines.read(rest[..line_end], edit events)
     } else {
       @lines.read(concat([replace(edit @unfinished_line, []), rest[..line_end]]), edit events)
     }
 
+    @upload = proof_only(@upload + rest[..line_end] + ['\n'])
     rest = rest[line_end + 1..]
   }
 
+  proof transcript.half_a_line_is_kept(@upload, rest)
   @unfinished_line.extend(rest)
+  @upload = proof_only(@upload + rest)
   events
 }
 
 // Ends the upload, and reports a dump that's still open as cut short. The reader can then be given
 // the next upload, whose first dump is compared with the last of this one.
 pub fn Reader.end_upload(edit self) -> List<Event> {
+  claim are_events_for(so_far(old @upload), of_upload(old @upload), result)
+  claim @upload.size == 0
+
+  @upload = proof_only([])
   @lines.end_upload(replace(edit @unfinished_line, []))
 }

@@ -1,5 +1,7 @@
-// How the lines of an upload divide into dumps and bad lines, by the layout in README.md.
-// LineReader is proved to agree with this.
+// How the text of an upload divides into dumps and bad lines, by the layout in README.md. It knows
+// nothing of chunks. The Reader is proved to agree with this.
+
+part transcript_lemmas
 
 import ./layout { Problem }
 import ./meaning { Meaning }
@@ -16,6 +18,26 @@ pub spec data Transcript {
   outcomes: List<Outcome> = [],
   open: Passage? = none,
   is_skipping: Bool = false,
+}
+
+// This is for an upload that may have more to come.
+pub spec fn so_far(text: [u8]) -> Transcript { of_lines(whole_lines(text)) }
+
+// This is for an upload that has ended.
+pub spec fn of_upload(text: [u8]) -> Transcript {
+  so_far(text).ended(meaning.of_text(last_line(text)))
+}
+
+// These lines have their line breaks.
+pub spec fn whole_lines(text: [u8]) -> List<Meaning> {
+  parts = text.parts('\n')
+  parts[..parts.size - 1].map(part => meaning.of_text(part))
+}
+
+// This is whatever follows the last line break.
+pub spec fn last_line(text: [u8]) -> [u8] {
+  parts = text.parts('\n')
+  parts[parts.size - 1]
 }
 
 pub spec fn of_lines(lines: [Meaning]) -> Transcript {

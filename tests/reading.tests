@@ -62,6 +62,29 @@ test "the size of the chunks makes no difference" {
   expect events + reader.end_upload() == events_of(sample)
 }
 
+// Any of these may follow any other, so that lines are often out of place or run together.
+table Piece  | text: Str {
+  dump       | "dump é\n"
+  first      | "thread 1 blocked\n"
+  second     | "thread 2 running é\r\n"
+  main       | "main\n"
+  frame      | "\u{feff}at f\n"
+  hold       | "holds a\n"
+  wait       | "waits a"
+  end        | "end"
+  comment    | "#"
+  line_break | "\n"
+}
+
+test "the size of the chunks makes no difference to a damaged upload" (pieces: List<Piece>) {
+  upload = "dump\n" + pieces.map(piece => piece.text).join("")
+  for size in 1..8 {
+    var reader = Reader(), events = List<Event>()
+    for chunk in upload.bytes.chunks(size) { events.append(reader.push(chunk) + reader.push("")) }
+    expect events + reader.end_upload() == events_of(upload)
+  }
+}
+
 test "a lock that was entered twice is held once" {
   expect report_of("thread 1 running;holds b;holds a;holds b").threads[0].holds == ["a", "b"]
 }
