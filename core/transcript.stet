@@ -99,3 +99,44 @@ pub spec fn Transcript.closed(self, is_cut_short: Bool) -> Transcript {
   passage = @open else return self
   Transcript { ..self, outcomes: @outcomes + [:dump(passage, is_cut_short)], open: none }
 }
+
+// Whatever the rules above do, two dumps are never mixed. A passage is one unbroken run of lines,
+// from its `dump` line to the first that can't belong to it, and it's whole only if that is `end`.
+pub spec fn is_one_dump(lines: [Meaning], passage: Passage, is_cut_short: Bool) -> Bool {
+  stop = passage.number + passage.lines.size
+  is_run(lines, passage)
+    and if stop == lines.size {
+      is_cut_short
+    } else {
+      is_cut_short == (lines[stop] is not :end)
+        and (lines[stop] is :dump(_) | :end
+          or written.refusal(written.threads_in(passage.lines), lines[stop]) is not none)
+    }
+}
+
+spec fn is_run(lines: [Meaning], passage: Passage) -> Bool {
+  1 <= passage.number <= lines.size - passage.lines.size
+    and lines[passage.number - 1] == :dump(passage.label)
+    and lines[passage.number..passage.number + passage.lines.size] == passage.lines
+    and every line in passage.lines { line is not :dump(_) | :end | :bad(_) }
+}
+
+// These are the lines that count, once an upload has ended.
+pub spec fn trusted_lines(text: [u8]) -> List<Meaning> {
+  last = meaning.of_text(last_line(text))
+  if last is :blank | :end { whole_lines(text) + [last] } else { whole_lines(text) }
+}
+
+// In an upload that has ended, no dump is mixed with another, and none is lost or reported twice.
+pub proof fn each_dump_is_reported_alone(text: [u8]) {
+  spec lines = trusted_lines(text)
+  spec outcomes = of_upload(text).outcomes
+  claim every outcome in outcomes {
+    if outcome is :dump(passage, is_cut_short) { is_one_dump(lines, passage, is_cut_short) }
+  }
+
+  claim outcomes.count(outcome => outcome is :dump(_, _)) == lines.count(line => line is :dump(_))
+
+  passages_are_runs(lines)
+  dumps_are_counted(lines)
+}

@@ -30,3 +30,29 @@ pub proof fn a_break_ends_the_line(text: [u8], more: [u8]) {
   prove whole_lines(text + more + ['\n'])
     == whole_lines(text) + [meaning.of_text(last_line(text) + more)]
 }
+
+proof fn passages_are_runs(lines: [Meaning]) {
+  spec now = of_lines(lines)
+  claim now.line_count == lines.size
+  claim if now.open is some(passage) {
+    not now.is_skipping
+      and is_run(lines, passage)
+      and passage.number + passage.lines.size == lines.size
+  }
+
+  claim every outcome in now.outcomes {
+    if outcome is :dump(passage, is_cut_short) {
+      is_one_dump(lines, passage, is_cut_short) and passage.number + passage.lines.size < lines.size
+    }
+  }
+
+  if lines.size > 0 { passages_are_runs(lines[..lines.size - 1]) }
+}
+
+proof fn dumps_are_counted(lines: [Meaning]) {
+  spec now = of_lines(lines).closed(is_cut_short: true)
+  claim now.outcomes.count(outcome => outcome is :dump(_, _))
+    == lines.count(line => line is :dump(_))
+
+  if lines.size > 0 { dumps_are_counted(lines[..lines.size - 1]) }
+}
