@@ -63,7 +63,30 @@ pub spec fn are_places(next: [Size?], cycles: [List<Size>], places: [Place]) -> 
   }
 }
 
-// The same, while some threads have no place yet.
+pub spec fn has_no_repeats(threads: [Size]) -> Bool {
+  every i in 0..threads.size {
+    every j in 0..i { threads[j] != threads[i] }
+  }
+}
+
+// Each thread of a cycle ends at that cycle, so no two of the cycles share a thread.
+pub spec fn are_cycles(next: [Size?], cycles: [List<Size>], places: [Place]) -> Bool {
+  every at, cycle in cycles {
+    is_cycle(next, cycle) and has_no_repeats(cycle) and every thread in cycle {
+      thread < places.size and places[thread].end is :cycle(k) and k == at
+    }
+  }
+}
+
+spec fn are_cycles_so_far(next: [Size?], cycles: [List<Size>], places: [Place?]) -> Bool {
+  every at, cycle in cycles {
+    is_cycle(next, cycle) and has_no_repeats(cycle) and every thread in cycle {
+      thread < places.size and places[thread] is some(place) and place.end is :cycle(k) and k == at
+    }
+  }
+}
+
+// This is `are_places`, while some threads have no place yet.
 spec fn are_places_so_far(next: [Size?], cycles: [List<Size>], places: [Place?]) -> Bool {
   places.size == next.size and every thread, known in places {
     if known is some(place) {
@@ -82,7 +105,7 @@ spec fn are_places_so_far(next: [Size?], cycles: [List<Size>], places: [Place?])
 // Visits each thread once, and doesn't recurse, since a chain may be as long as the dump.
 pub fn follow(next: [Size?]) -> Chains {
   proved require is_closed(next)
-  claim every cycle in result.cycles { is_cycle(next, cycle) }
+  claim are_cycles(next, result.cycles, result.places)
   claim are_places(next, result.cycles, result.places)
   claim every place in result.places { is_in_range(next, result.cycles, place.end) }
 
@@ -92,6 +115,7 @@ pub fn follow(next: [Size?]) -> Chains {
     // Each walk places all that it visits, so a visited thread with no place is on the current
     // path.
     invariant every thread in 0..next.size { is_visited[thread] == (places[thread] is not none) }
+    invariant are_cycles_so_far(next, cycles, places)
 
     if is_visited[start] { continue }
     path = walk(next, start, edit is_visited)
@@ -115,7 +139,7 @@ pub fn follow(next: [Size?]) -> Chains {
 
 pub fn chain_from(next: [Size?], start: Size) -> List<Size> {
   proved require is_closed(next) and start < next.size
-  claim is_whole_chain(next, start, result)
+  claim is_whole_chain(next, start, result) and has_no_repeats(result)
 
   var is_visited = List.filled(next.size, false)
   walk(next, start, edit is_visited)
@@ -141,7 +165,7 @@ pub fn leading_to(next: [Size?], goal: Size) -> List<Size> {
 fn walk(next: [Size?], start: Size, edit is_visited: [Bool]) -> List<Size> {
   require start < next.size, is_visited.size == next.size, not is_visited[start]
   proved require is_closed(next)
-  claim result.size > 0 and result[0] == start and is_path(next, result)
+  claim result.size > 0 and result[0] == start and is_path(next, result) and has_no_repeats(result)
   claim if next[result[result.size - 1]] is some(to) { is_visited[to] }
   claim every thread in result { not (old is_visited)[thread] }
   claim every thread in 0..next.size {
@@ -166,12 +190,12 @@ fn walk(next: [Size?], start: Size, edit is_visited: [Bool]) -> List<Size> {
 
 // If the path reached a new end, places the threads of that end.
 fn place_end(next: [Size?], path: [Size], edit cycles: List<List<Size>>, edit places: [Place?]) {
-  proved require path.size > 0 and is_path(next, path)
+  proved require path.size > 0 and is_path(next, path) and has_no_repeats(path)
   proved require are_places_so_far(next, cycles, places)
-  proved require every cycle in cycles { is_cycle(next, cycle) }
+  proved require are_cycles_so_far(next, cycles, places)
   proved require every thread in path { places[thread] is none }
   claim are_places_so_far(next, cycles, places)
-  claim every cycle in cycles { is_cycle(next, cycle) }
+  claim are_cycles_so_far(next, cycles, places)
   claim every thread in 0..next.size { path.has(thread) or places[thread] == (old places)[thread] }
 
   last = path[path.size - 1]
@@ -207,6 +231,8 @@ fn place_the_rest(next: [Size?], path: [Size], cycles: [List<Size>], edit places
   claim every thread in 0..next.size {
     (places[thread] is not none) == (path.has(thread) or (old places)[thread] is not none)
   }
+
+  claim every thread, known in old places { known is none or places[thread] == known }
 
   for thread in reverse path {
     if places[thread] is not none { continue }

@@ -30,7 +30,8 @@ pub spec fn is_owner(threads: [Thread], owner: Owner, lock: Str) -> Bool {
   }
 }
 
-// Every wait of these threads is listed with its true owner, and nothing else is.
+// Every wait of these threads is listed once, in order and with its true owner, and nothing else
+// is.
 pub spec fn are_waits(threads: [Thread], waits: [Wait]) -> Bool {
   (every wait in waits {
     wait.thread < threads.size
@@ -39,6 +40,9 @@ pub spec fn are_waits(threads: [Thread], waits: [Wait]) -> Bool {
   })
     and every at, thread in threads {
       thread.waits_for is none or any wait in waits { wait.thread == at }
+    }
+    and every i in 0..waits.size {
+      every j in 0..i { waits[j].thread < waits[i].thread }
     }
 }
 

@@ -25,6 +25,7 @@ pub fn find(threads: [Thread], next: [Size?], blockers: [Blocker]) -> MainThread
     found.thread < threads.size
       and threads[found.thread].is_main
       and chains.is_whole_chain(next, found.thread, found.chain)
+      and chains.has_no_repeats(found.chain)
   }
 
   thread = try threads.find_where(each => each.is_main)

@@ -31,15 +31,27 @@ pub type Report {
   claim locks.are_waits(@threads, @waits)
   // allow(slow-guard): They are never read back.
   claim every cycle in @deadlocks { locks.is_deadlock(@threads, cycle) }
+  // allow(slow-guard): They are never read back.
+  claim are_apart(@deadlocks)
 
 pub Report is Json
 
-// The chain begins at the main thread, each of its steps is a wait, and no further step is left
-// out.
+// No thread is in two of the cycles, or twice in one.
+spec fn are_apart(cycles: [List<Size>]) -> Bool {
+  every at, cycle in cycles {
+    chains.has_no_repeats(cycle) and every earlier in 0..at {
+      every thread in cycle { not cycles[earlier].has(thread) }
+    }
+  }
+}
+
+// The chain begins at the main thread, each of its steps is a wait, no thread repeats, and no
+// further step is left out.
 spec fn is_main_chain(threads: [Thread], chain: [Size]) -> Bool {
   chain.size > 0
     and chain[0] < threads.size
     and threads[chain[0]].is_main
+    and chains.has_no_repeats(chain)
     and (every i in 1..chain.size { locks.waits_on(threads, chain[i - 1], chain[i]) })
     and every owner: Size {
       not locks.waits_on(threads, chain[chain.size - 1], owner) or chain.has(owner)
