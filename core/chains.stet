@@ -22,6 +22,29 @@ pub spec fn is_path(next: [Size?], path: [Size]) -> Bool {
     and every i in 1..path.size { next[path[i - 1]] == path[i] }
 }
 
+// Where this many waits lead from a thread. If its chain is shorter, this is the chain's last
+// thread.
+pub spec fn after_waits(next: [Size?], thread: Int, steps: Int) -> Int {
+  decreases steps
+
+  if steps > 0 and next.get(thread) is some(link) and link is some(to) {
+    after_waits(next, to, steps - 1)
+  } else {
+    thread
+  }
+}
+
+pub spec fn leads_to(next: [Size?], thread: Int, goal: Int) -> Bool {
+  any steps: Size { after_waits(next, thread, steps) == goal }
+}
+
+// The threads are in order, with no repeats, and all are below the limit.
+pub spec fn is_rising(threads: [Size], limit: Int) -> Bool {
+  every i in 0..threads.size {
+    threads[i] < limit and every j in 0..i { threads[j] < threads[i] }
+  }
+}
+
 pub spec fn is_cycle(next: [Size?], cycle: [Size]) -> Bool {
   cycle.size > 0 and is_path(next, cycle) and next[cycle[cycle.size - 1]] == cycle[0]
 }
@@ -148,13 +171,30 @@ pub fn chain_from(next: [Size?], start: Size) -> List<Size> {
 // Returns the other threads whose chains pass through `goal`.
 pub fn leading_to(next: [Size?], goal: Size) -> List<Size> {
   proved require is_closed(next) and goal < next.size
+  claim every thread in 0..next.size {
+    result.has(thread) == (thread != goal and leads_to(next, thread, goal))
+  }
+
+  claim is_rising(result, next.size)
 
   // Without the goal's own wait, those chains end at it.
   var stopped = copy next
   stopped[goal] = none
 
+  chains = follow(stopped)
+  prove every thread in 0..next.size {
+    (chains.places[thread].end == :thread(goal)) == leads_to(next, thread, goal)
+  } by {
+    ends_at_goal(next, goal, stopped, chains, thread)
+  }
+
   var threads = List<Size>()
-  for thread, place in follow(stopped).places {
+  for thread, place in chains.places {
+    invariant is_rising(threads, thread)
+    invariant every other in 0..thread {
+      threads.has(other) == (other != goal and chains.places[other].end == :thread(goal))
+    }
+
     if place.end == :thread(goal) and thread != goal { threads.push(thread) }
   }
 

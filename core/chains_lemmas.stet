@@ -60,3 +60,76 @@ proof fn end_is_in_range(next: [Size?], chains: Chains, thread: Int) {
     end_is_in_range(next, chains, to)
   }
 }
+
+// A thread's distance is the number of waits that lead to its end.
+pub proof fn reaches_its_end(next: [Size?], chains: Chains, thread: Int) {
+  require are_places(next, chains.cycles, chains.places), 0 <= thread < next.size
+
+  spec place = chains.places[thread]
+  claim is_end(next, chains.cycles, after_waits(next, thread, place.distance), place.end)
+
+  decreases chains.places[thread].distance
+
+  if place.distance > 0 and next[thread] is some(to) { reaches_its_end(next, chains, to) }
+}
+
+// All the threads along a chain have the same end.
+pub proof fn keeps_its_end(next: [Size?], chains: Chains, thread: Int, steps: Int) {
+  require are_places(next, chains.cycles, chains.places), 0 <= thread < next.size
+  require are_cycles(next, chains.cycles, chains.places)
+
+  spec reached = after_waits(next, thread, steps)
+  claim 0 <= reached < next.size and chains.places[reached].end == chains.places[thread].end
+
+  decreases steps
+
+  if steps > 0 and next[thread] is some(to) {
+    if chains.places[thread].distance == 0 and chains.places[thread].end is :cycle(at) {
+      stays_in(next, chains.cycles[at], thread, to)
+    }
+
+    keeps_its_end(next, chains, to, steps - 1)
+  }
+}
+
+// With the goal's own wait taken out, the chains that end at it are those that passed through it.
+proof fn ends_at_goal(next: [Size?], goal: Size, stopped: [Size?], chains: Chains, thread: Int) {
+  require goal < next.size, stopped == next.with_item_at(goal, none), 0 <= thread < next.size
+  require are_places(stopped, chains.cycles, chains.places)
+  require are_cycles(stopped, chains.cycles, chains.places)
+  claim (chains.places[thread].end == :thread(goal)) == leads_to(next, thread, goal)
+
+  if chains.places[thread].end == :thread(goal) {
+    passes_goal(next, goal, stopped, chains, thread)
+  } else {
+    prove every steps: Size { after_waits(next, thread, steps) != goal } by {
+      stops_at_goal(next, goal, thread, steps)
+      keeps_its_end(stopped, chains, thread, steps)
+    }
+  }
+}
+
+proof fn passes_goal(next: [Size?], goal: Size, stopped: [Size?], chains: Chains, thread: Int) {
+  require goal < next.size, stopped == next.with_item_at(goal, none), 0 <= thread < next.size
+  require are_places(stopped, chains.cycles, chains.places)
+  require chains.places[thread].end == :thread(goal)
+  claim after_waits(next, thread, chains.places[thread].distance) == goal
+  decreases chains.places[thread].distance
+
+  if chains.places[thread].distance > 0 and stopped[thread] is some(to) {
+    passes_goal(next, goal, stopped, chains, to)
+  }
+}
+
+proof fn stops_at_goal(next: [Size?], goal: Size, thread: Int, steps: Int) {
+  require goal < next.size
+  claim if after_waits(next, thread, steps) == goal {
+    after_waits(next.with_item_at(goal, none), thread, steps) == goal
+  }
+
+  decreases steps
+
+  if steps > 0 and next.get(thread) is some(link) and link is some(to) {
+    stops_at_goal(next, goal, to, steps - 1)
+  }
+}

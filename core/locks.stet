@@ -140,10 +140,25 @@ pub spec fn are_links(threads: [Thread], next: [Size?]) -> Bool {
   }
 }
 
+// For each thread, this has the thread that it waits on.
+pub spec fn links(threads: [Thread]) -> List<Size?> {
+  opaque
+
+  claim are_links(threads, result)
+
+  range_list(0, threads.size).map(waiter => owner_for(threads, waiter))
+}
+
+spec fn owner_for(threads: [Thread], waiter: Int) -> Size? {
+  claim every owner: Size { (result == owner) == waits_on(threads, waiter, owner) }
+
+  Size.of(try range_list(0, threads.size).find_where(owner => waits_on(threads, waiter, owner)))
+}
+
 // Returns, for each thread, the thread that it waits on.
 pub fn link_threads(threads: [Thread], waits: [Wait]) -> List<Size?> {
   proved require are_waits(threads, waits)
-  claim are_links(threads, result)
+  claim are_links(threads, result) and result == links(threads)
 
   var next = List<Size?>.filled(threads.size, none)
   for at, wait in waits {

@@ -18,6 +18,13 @@ pub data MainThread {
 
 pub MainThread is Json
 
+// These are all the other threads whose waits lead to the main one, in order.
+pub spec fn are_behind(next: [Size?], main: Int, waiting: [Size]) -> Bool {
+  chains.is_rising(waiting, next.size) and every thread in 0..next.size {
+    waiting.has(thread) == (thread != main and chains.leads_to(next, thread, main))
+  }
+}
+
 pub fn find(threads: [Thread], next: [Size?], blockers: [Blocker]) -> MainThread? {
   proved require next.size == threads.size and chains.is_closed(next)
   claim (result is none) == threads.all(thread => not thread.is_main)
@@ -26,6 +33,7 @@ pub fn find(threads: [Thread], next: [Size?], blockers: [Blocker]) -> MainThread
       and threads[found.thread].is_main
       and chains.is_whole_chain(next, found.thread, found.chain)
       and chains.has_no_repeats(found.chain)
+      and are_behind(next, found.thread, found.waiting_behind)
   }
 
   thread = try threads.find_where(each => each.is_main)

@@ -70,7 +70,12 @@ pub fn analyze(label: Str, is_cut_short: Bool, dump: Dump, edit past: History) -
   }
 
   claim (result.main is none) == dump.threads.all(thread => not thread.is_main)
-  claim if result.main is some(main) { is_main_chain(dump.threads, main.chain) }
+  claim if result.main is some(main) {
+    is_main_chain(dump.threads, main.chain)
+      and main.thread == main.chain[0]
+      and main_thread.are_behind(locks.links(dump.threads), main.thread, main.waiting_behind)
+  }
+
   claim every stuck in result.stuck { has_not_moved(old past.previous, dump, stuck.thread) }
   claim identical(past.previous, dump)
 
