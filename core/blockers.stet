@@ -1,9 +1,11 @@
 // Gathers the waiting threads under whatever is at the end of their chains.
 
+part blockers_lemmas
+
 import json { Json }
-import ./chains { Chains, End }
-import ./dump { Dump }
-import ./locks { Wait }
+import ./chains { Chains, End, after_waits, is_rising }
+import ./dump { Dump, Thread }
+import ./locks { Wait, is_holder, links }
 
 pub type Cause =
   | thread          // A thread holds a lock, and waits for none.
@@ -21,31 +23,103 @@ pub data Blocker {
 
 pub Blocker is Json
 
+// The dump bears out the blocker's cause, its threads and its lock.
+pub spec fn is_real(dump: Dump, blocker: Blocker) -> Bool {
+  match blocker.cause {
+    :thread | :cut_off_thread => blocker.lock is none
+      and blocker.threads is [last]
+      and last < dump.threads.size
+      and dump.threads[last].waits_for is none
+      and dump.groups[dump.threads[last].group].stack.is_cut_off
+        == (blocker.cause == :cut_off_thread)
+    :deadlock => blocker.lock is none
+      and locks.is_deadlock(dump.threads, blocker.threads)
+      and chains.has_no_repeats(blocker.threads)
+    :unknown_owner | :several_owners => blocker.lock is some(lock)
+      and is_rising(blocker.threads, dump.threads.size)
+      and (every at in 0..dump.threads.size {
+        blocker.threads.has(at) == is_holder(dump.threads, at, lock)
+      })
+      and if blocker.cause == :unknown_owner {
+        blocker.threads.size == 0
+      } else {
+        blocker.threads.size > 1
+      }
+  }
+}
+
+// A chain that gets to this thread has reached the blocker.
+pub spec fn is_at(threads: [Thread], thread: Int, blocker: Blocker) -> Bool {
+  0 <= thread < threads.size
+    and if blocker.lock is some(lock) {
+      threads[thread].waits_for == lock
+    } else {
+      blocker.threads.has(thread)
+    }
+}
+
+pub spec fn is_waiting(threads: [Thread], thread: Int) -> Bool {
+  0 <= thread < threads.size and threads[thread].waits_for is not none
+}
+
+pub spec fn is_held_up(threads: [Thread], thread: Int, blocker: Blocker) -> Bool {
+  opaque
+  is_waiting(threads, thread) and any steps: Size {
+    is_at(threads, after_waits(links(threads), thread, steps), blocker)
+  }
+}
+
+// The blocker is real, and it lists just the threads whose waits lead to it.
+pub spec fn is_blocker(dump: Dump, blocker: Blocker) -> Bool {
+  opaque
+  is_real(dump, blocker)
+    and blocker.held_up.size > 0
+    and is_rising(blocker.held_up, dump.threads.size)
+    and every at in 0..dump.threads.size {
+      blocker.held_up.has(at) == is_held_up(dump.threads, at, blocker)
+    }
+}
+
+// Each waiting thread is held up by exactly one of the blockers.
+pub spec fn are_blockers(dump: Dump, blockers: [Blocker]) -> Bool {
+  (every blocker in blockers { is_blocker(dump, blocker) }) and every at in 0..dump.threads.size {
+    blockers.count(blocker => blocker.held_up.has(at))
+      == if is_waiting(dump.threads, at) { 1 } else { 0 }
+  }
+}
+
+pub spec fn is_worst_first(blockers: [Blocker]) -> Bool {
+  every i in 1..blockers.size { blockers[i - 1].held_up.size >= blockers[i].held_up.size }
+}
+
 // Chains that stop at one lock share a root, though they end at different waiters.
 type Root = thread(Size) | cycle(Size) | lock(Text)
 
 // The blocker that holds up the most threads comes first.
 pub fn find(dump: Dump, waits: [Wait], followed: Chains) -> List<Blocker> {
-  proved require locks.are_waits(dump.threads, waits) and followed.places.size == dump.threads.size
-  proved require every place in followed.places {
-    match place.end {
-      :thread(last) => last < dump.threads.size
-      :cycle(at) => at < followed.cycles.size
-    }
-  }
+  proved require locks.are_waits(dump.threads, waits) and is_followed(dump.threads, followed)
+  claim are_blockers(dump, result) and is_worst_first(result)
 
   holders = locks.find_holders(dump.threads)
   var blockers_by_root = Map<Root, Blocker>()
-  for wait in waits {
-    end = followed.places[wait.thread].end
-    edit blocker = blockers_by_root.get_or_insert_by(root_of(dump, end), () => match end {
-      :cycle(at) => Blocker { cause: :deadlock, threads: followed.cycles[at] }
-      :thread(last) => blocker_at(dump, holders, last)
-    })
+  for done, wait in waits {
+    invariant are_gathered(
+      dump,
+      followed,
+      if done < waits.size { waits[done].thread } else { dump.threads.size },
+      blockers_by_root,
+    )
 
+    end = followed.places[wait.thread].end
+    root = root_of(dump, end)
+    prove root_for(dump, followed, wait.thread) == root
+    proof chains.reaches_its_end(links(dump.threads), followed, wait.thread)
+    edit blocker =
+      blockers_by_root.get_or_insert_by(root, () => blocker_at(dump, holders, followed, end))
     blocker.held_up.push(wait.thread)
   }
 
+  proof roots_are_blockers(dump, followed, blockers_by_root)
   var blockers = blockers_by_root.values()
   blockers.sort_by(blocker => -blocker.held_up.size)
   blockers
@@ -64,9 +138,20 @@ fn root_of(dump: Dump, end: End) -> Root {
   }
 }
 
-// Says why a chain stops at this thread.
-fn blocker_at(dump: Dump, holders: Map<Text, List<Size>>, last: Size) -> Blocker {
-  require last < dump.threads.size
+// Says why a chain stops at this end.
+fn blocker_at(dump: Dump, holders: Map<Text, List<Size>>, followed: Chains, end: End) -> Blocker {
+  proved require is_followed(dump.threads, followed) and locks.are_holders(dump.threads, holders)
+  proved require match end {
+    :thread(last) => last < dump.threads.size and links(dump.threads)[last] is none
+    :cycle(at) => at < followed.cycles.size
+  }
+
+  claim stands_for(dump, followed, root_of(dump, end), result) and result.held_up.size == 0
+
+  last = match end {
+    :cycle(at) => return Blocker { cause: :deadlock, threads: followed.cycles[at] }
+    :thread(last) => last
+  }
 
   lock = dump.threads[last].waits_for else {
     cause: Cause = if dump.stack_of(last).is_cut_off { :cut_off_thread } else { :thread }

@@ -1,6 +1,7 @@
 // Connects waiting threads with the owners of their locks.
 
 import json { Json }
+import ./chains
 import ./dump { Thread }
 
 // An owner is unknown if no thread that was read holds the lock.
@@ -73,22 +74,20 @@ spec fn is_listed(holders: Map<Text, List<Size>>, at: Int, lock: Str) -> Bool {
   holders.get(lock) is some(found) and found.has(at)
 }
 
-// Each lock's list is in order, with no repeats, and all of its threads are below `limit`.
+// Each lock's list has threads, which are in order, with no repeats, and all below `limit`.
 spec fn are_rising(holders: Map<Text, List<Size>>, limit: Int) -> Bool {
-  every _, found in holders {
-    every i in 0..found.size {
-      found[i] < limit and every j in 0..i { found[j] < found[i] }
-    }
+  every _, found in holders { found.size > 0 and chains.is_rising(found, limit) }
+}
+
+// The map has each lock that is held, with just the threads that hold it.
+pub spec fn are_holders(threads: [Thread], holders: Map<Text, List<Size>>) -> Bool {
+  are_rising(holders, threads.size) and every lock: Text {
+    every at: Size { is_listed(holders, at, lock) == is_holder(threads, at, lock) }
   }
 }
 
-// Returns the threads that hold each lock.
 pub fn find_holders(threads: [Thread]) -> Map<Text, List<Size>> {
-  claim every lock: Text {
-    every at: Size { is_listed(result, at, lock) == is_holder(threads, at, lock) }
-  }
-
-  claim are_rising(result, threads.size)
+  claim are_holders(threads, result)
 
   var holders = Map<Text, List<Size>>()
   for at, thread in threads {

@@ -69,6 +69,7 @@ pub fn analyze(label: Str, is_cut_short: Bool, dump: Dump, edit past: History) -
     }
   }
 
+  claim blockers.are_blockers(dump, result.blockers) and blockers.is_worst_first(result.blockers)
   claim (result.main is none) == dump.threads.all(thread => not thread.is_main)
   claim if result.main is some(main) {
     is_main_chain(dump.threads, main.chain)

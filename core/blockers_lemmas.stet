@@ -1,0 +1,117 @@
+// Why gathering threads by the roots of their chains gives the right blockers.
+
+part of blockers
+
+spec fn is_followed(threads: [Thread], followed: Chains) -> Bool {
+  chains.are_places(links(threads), followed.cycles, followed.places)
+    and chains.are_cycles(links(threads), followed.cycles, followed.places)
+    and every place in followed.places {
+      chains.is_in_range(links(threads), followed.cycles, place.end)
+    }
+}
+
+spec fn root_for(dump: Dump, followed: Chains, thread: Int) -> Root? {
+  match (try followed.places.get(thread)).end {
+    :cycle(at) => :cycle(at)
+    :thread(last) => if (try dump.threads.get(last)).waits_for is some(lock) {
+      :lock(lock)
+    } else {
+      :thread(last)
+    }
+  }
+}
+
+// This leaves out `held_up`, so that adding a thread there plainly keeps it true.
+spec fn stands_for(dump: Dump, followed: Chains, root: Root, blocker: Blocker) -> Bool {
+  describes(dump, followed, root, Blocker { ..blocker, held_up: [] })
+}
+
+spec fn describes(dump: Dump, followed: Chains, root: Root, blocker: Blocker) -> Bool {
+  opaque
+  is_real(dump, blocker) and match root {
+    :thread(last) => blocker.cause is :thread | :cut_off_thread and blocker.threads[0] == last
+    :cycle(at) => blocker.cause == :deadlock
+      and at < followed.cycles.size
+      and blocker.threads == followed.cycles[at]
+    :lock(lock) => blocker.lock == lock
+  }
+}
+
+// Each waiting thread below the limit is listed under its root, and nothing else is.
+spec fn are_gathered(dump: Dump, followed: Chains, limit: Int, found: Map<Root, Blocker>) -> Bool {
+  (every root, blocker in found {
+    stands_for(dump, followed, root, blocker)
+      and blocker.held_up.size > 0
+      and is_rising(blocker.held_up, limit)
+      and every at in blocker.held_up {
+        is_waiting(dump.threads, at) and root_for(dump, followed, at) == root
+      }
+  })
+    and every at in 0..limit {
+      if is_waiting(dump.threads, at) {
+        root_for(dump, followed, at) is some(root)
+          and found.get(root) is some(blocker)
+          and blocker.held_up.has(at)
+      }
+    }
+}
+
+proof fn roots_are_blockers(dump: Dump, followed: Chains, found: Map<Root, Blocker>) {
+  require is_followed(dump.threads, followed),
+    are_gathered(dump, followed, dump.threads.size, found)
+  claim are_blockers(dump, found.values())
+
+  prove every root, blocker in found { is_blocker(dump, blocker) } by {
+    unfold describes(dump, followed, root, Blocker { ..blocker, held_up: [] })
+    prove every at in 0..dump.threads.size {
+      is_held_up(dump.threads, at, blocker)
+        == (is_waiting(dump.threads, at) and root_for(dump, followed, at) == root)
+    } by {
+      root_is_reached(dump, followed, root, blocker, at)
+    }
+  }
+}
+
+proof fn root_is_reached(dump: Dump, followed: Chains, root: Root, blocker: Blocker, thread: Int) {
+  require is_followed(dump.threads, followed), stands_for(dump, followed, root, blocker)
+  require 0 <= thread < dump.threads.size
+
+  spec next = links(dump.threads)
+  claim (root_for(dump, followed, thread) == root) == any steps: Size {
+    is_at(dump.threads, after_waits(next, thread, steps), blocker)
+  }
+
+  if root_for(dump, followed, thread) == root {
+    unfold describes(dump, followed, root, Blocker { ..blocker, held_up: [] })
+    chains.reaches_its_end(next, followed, thread)
+    prove is_at(dump.threads, after_waits(next, thread, followed.places[thread].distance), blocker)
+  } else {
+    prove every steps: Size {
+      not is_at(dump.threads, after_waits(next, thread, steps), blocker)
+    } by {
+      chains.keeps_its_end(next, followed, thread, steps)
+      is_at_root(dump, followed, root, blocker, after_waits(next, thread, steps))
+    }
+  }
+}
+
+proof fn is_at_root(dump: Dump, followed: Chains, root: Root, blocker: Blocker, thread: Int) {
+  require is_followed(dump.threads, followed), stands_for(dump, followed, root, blocker)
+  require is_at(dump.threads, thread, blocker)
+  claim root_for(dump, followed, thread) == root
+
+  unfold describes(dump, followed, root, Blocker { ..blocker, held_up: [] })
+  if blocker.cause == :several_owners and blocker.lock is some(lock) {
+    prove is_holder(dump.threads, blocker.threads[0], lock)
+    prove is_holder(dump.threads, blocker.threads[1], lock)
+  }
+
+  if root is not :cycle(_) {
+    if links(dump.threads)[thread] is some(owner) {
+      prove locks.waits_on(dump.threads, thread, owner)
+    }
+
+    prove links(dump.threads)[thread] is none
+    prove followed.places[thread].end is :thread(last) and last == thread
+  }
+}
