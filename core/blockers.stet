@@ -92,6 +92,18 @@ pub spec fn is_worst_first(blockers: [Blocker]) -> Bool {
   every i in 1..blockers.size { blockers[i - 1].held_up.size >= blockers[i].held_up.size }
 }
 
+// Whatever the rules above say, each thread that's blamed holds a lock that one of the held-up
+// threads is waiting for.
+pub spec fn blames_only_holders(threads: [Thread], blocker: Blocker) -> Bool {
+  every blamed in blocker.threads {
+    any waiter in blocker.held_up {
+      waiter < threads.size
+        and threads[waiter].waits_for is some(lock)
+        and is_holder(threads, blamed, lock)
+    }
+  }
+}
+
 // Chains that stop at one lock share a root, though they end at different waiters.
 type Root = thread(Size) | cycle(Size) | lock(Text)
 

@@ -115,3 +115,64 @@ proof fn is_at_root(dump: Dump, followed: Chains, root: Root, blocker: Blocker, 
     prove followed.places[thread].end is :thread(last) and last == thread
   }
 }
+
+pub proof fn nobody_else_is_blamed(dump: Dump, blocker: Blocker) {
+  require is_blocker(dump, blocker)
+  claim blames_only_holders(dump.threads, blocker)
+
+  unfold is_blocker(dump, blocker)
+  prove is_held_up(dump.threads, blocker.held_up[0], blocker)
+  unfold is_held_up(dump.threads, blocker.held_up[0], blocker)
+  prove every i, blamed in blocker.threads { is_waited_for(dump.threads, blocker, blamed) } by {
+    if blocker.cause == :deadlock {
+      waiter = blocker.threads[if i == 0 { blocker.threads.size - 1 } else { i - 1 }]
+      prove locks.waits_on(dump.threads, waiter, blamed)
+      is_listed(dump, blocker, waiter, 0)
+    } else {
+      prove every steps: Size {
+        if is_at(
+          dump.threads,
+          after_waits(links(dump.threads), blocker.held_up[0], steps),
+          blocker,
+        ) {
+          is_waited_for(dump.threads, blocker, blamed)
+        }
+      } by {
+        last_wait_is_for(dump, blocker, blamed, blocker.held_up[0], steps)
+      }
+    }
+  }
+}
+
+spec fn is_waited_for(threads: [Thread], blocker: Blocker, blamed: Int) -> Bool {
+  any waiter in blocker.held_up {
+    waiter < threads.size
+      and threads[waiter].waits_for is some(lock)
+      and is_holder(threads, blamed, lock)
+  }
+}
+
+proof fn is_listed(dump: Dump, blocker: Blocker, thread: Int, steps: Size) {
+  require is_blocker(dump, blocker), is_waiting(dump.threads, thread)
+  require is_at(dump.threads, after_waits(links(dump.threads), thread, steps), blocker)
+  claim blocker.held_up.has(thread)
+
+  unfold is_blocker(dump, blocker)
+  prove is_held_up(dump.threads, thread, blocker)
+}
+
+// The last wait on the way to a blocker is for a lock that the blamed thread holds.
+proof fn last_wait_is_for(dump: Dump, blocker: Blocker, blamed: Size, thread: Int, steps: Size) {
+  require is_blocker(dump, blocker), blocker.cause != :deadlock, blocker.threads.has(blamed)
+  require is_waiting(dump.threads, thread)
+  require is_at(dump.threads, after_waits(links(dump.threads), thread, steps), blocker)
+  claim is_waited_for(dump.threads, blocker, blamed)
+  decreases steps
+
+  unfold is_blocker(dump, blocker)
+  is_listed(dump, blocker, thread, steps)
+  if steps > 0 and links(dump.threads)[thread] is some(owner) {
+    prove locks.waits_on(dump.threads, thread, owner)
+    if is_waiting(dump.threads, owner) { last_wait_is_for(dump, blocker, blamed, owner, steps - 1) }
+  }
+}

@@ -34,6 +34,7 @@ pub fn find(threads: [Thread], next: [Size?], blockers: [Blocker]) -> MainThread
       and chains.is_whole_chain(next, found.thread, found.chain)
       and chains.has_no_repeats(found.chain)
       and are_behind(next, found.thread, found.waiting_behind)
+      and found.blocker == blockers.find_where(blocker => blocker.held_up.has(found.thread))
   }
 
   thread = try threads.find_where(each => each.is_main)

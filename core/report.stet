@@ -70,11 +70,18 @@ pub fn analyze(label: Str, is_cut_short: Bool, dump: Dump, edit past: History) -
   }
 
   claim blockers.are_blockers(dump, result.blockers) and blockers.is_worst_first(result.blockers)
+  claim every blocker in result.blockers { blockers.blames_only_holders(dump.threads, blocker) }
   claim (result.main is none) == dump.threads.all(thread => not thread.is_main)
   claim if result.main is some(main) {
     is_main_chain(dump.threads, main.chain)
       and main.thread == main.chain[0]
       and main_thread.are_behind(locks.links(dump.threads), main.thread, main.waiting_behind)
+      and (main.blocker is not none) == blockers.is_waiting(dump.threads, main.thread)
+      and if main.blocker is some(at) {
+        at < result.blockers.size and result.blockers[at].held_up.has(main.thread)
+      } else {
+        true
+      }
   }
 
   claim every stuck in result.stuck { has_not_moved(old past.previous, dump, stuck.thread) }
@@ -94,6 +101,10 @@ pub fn analyze(label: Str, is_cut_short: Bool, dump: Dump, edit past: History) -
   }
 
   found_blockers = blockers.find(dump, waits, followed)
+  prove every blocker in found_blockers { blockers.blames_only_holders(dump.threads, blocker) } by {
+    blockers.nobody_else_is_blamed(dump, blocker)
+  }
+
   main = main_thread.find(dump.threads, next, found_blockers)
   Report {
     label,
