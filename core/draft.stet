@@ -106,6 +106,8 @@ pub fn Draft.finish(take self, is_cut_short: Bool) -> Dump {
 }
 
 fn add_thread(edit dump: Dump, take entry: Entry, is_cut_off: Bool) {
+  proved require every thread in dump.threads { thread.id != entry.heading.id }
+
   entry.stack.is_cut_off = is_cut_off
 
   // A lock that was entered twice is held once, and the order of locks means nothing.

@@ -38,6 +38,7 @@ pub type Dump {
   group_by_stack: Map<Stack, Size> = Map(),
 }
   claim is_grouping(@groups, @threads)
+  claim @threads.all_distinct(thread => thread.id)
   claim every stack, at in @group_by_stack { at < @groups.size and @groups[at].stack == stack }
   claim every at, group in @groups { @group_by_stack.get(group.stack) == at }
 
@@ -66,6 +67,7 @@ pub fn Dump.stack_of(self, thread: Size) -> read Stack {
 
 pub fn Dump.add(edit self, take entry: Entry) {
   spec added = (old @threads).size
+  proved require every thread in @threads { thread.id != entry.heading.id }
 
   // The new thread is in the group for its stack, and the earlier ones stay where they were.
   claim @threads.size == added + 1 and @threads[..added] == old @threads

@@ -3,6 +3,7 @@
 import json { Json }
 import ./dump { Dump, Thread }
 import ./locks { Wait }
+import ./stillness { Snapshot, are_stuck, are_stuck_below, run_length }
 
 // The thread has been unchanged for this many dumps in a row, counting the latest.
 pub data Stuck { thread: Size, dumps: Int }
@@ -11,15 +12,36 @@ pub Stuck is Json
 pub type History {
   pub readonly previous: Dump = Dump(),
   dumps_unchanged: List<Int> = [],  // This has a count for each thread of the previous dump.
+  pub readonly seen: ProofOnly<List<Snapshot>> = proof_only([]),  // This has every dump so far.
 }
   claim @dumps_unchanged.size == @previous.threads.size
+  claim if @seen.last() is some(last) {
+    last == snapshot_of(@previous)
+  } else {
+    @previous.threads.size == 0
+  }
+  claim every at, thread in @previous.threads {
+    @seen.size > 0
+      and @dumps_unchanged[at]
+        == run_length(@seen[..@seen.size - 1], snapshot_of(@previous), thread)
+  }
 
-pub fn History.new() -> History { History {} }
+pub spec fn snapshot_of(dump: Dump) -> Snapshot {
+  Snapshot { threads: dump.threads, groups: dump.groups }
+}
 
-// The earlier dump has this same thread, with the same whole stack and the same locks.
+pub fn History.new() -> History {
+  claim result.seen.size == 0
+
+  History {}
+}
+
+// The earlier dump has this same thread, with the same state, whole stack and locks.
 pub spec fn has_not_moved(earlier: Dump, later: Dump, thread: Size) -> Bool {
   thread < later.threads.size and any was in earlier.threads {
     was.id == later.threads[thread].id
+      and was.name == later.threads[thread].name
+      and was.state == later.threads[thread].state
       and was.holds == later.threads[thread].holds
       and was.waits_for == later.threads[thread].waits_for
       and earlier.groups[was.group].stack == later.groups[later.threads[thread].group].stack
@@ -29,16 +51,28 @@ pub spec fn has_not_moved(earlier: Dump, later: Dump, thread: Size) -> Bool {
 
 // Returns the threads of this dump that appear stuck, and keeps it to compare with the next.
 pub fn History.advance(edit self, take dump: Dump, waits: [Wait]) -> List<Stuck> {
+  spec earlier_dumps = old @seen
+  spec latest = snapshot_of(old dump)
+  proved require locks.are_waits(dump.threads, waits)
+  claim are_stuck(earlier_dumps, latest, result) and @seen == earlier_dumps + [latest]
   claim every stuck in result { has_not_moved(old @previous, old dump, stuck.thread) }
   claim identical(@previous, old dump)
 
-  var earlier_by_id = Map<Str, Size>()
-  for at, thread in @previous.threads { earlier_by_id[thread.id] = at }
+  earlier_by_id = positions_by_id(@previous)
 
   wanted_locks = Set.of(waits.map(wait => wait.lock))
+  prove every lock: Text {
+    wanted_locks.has(lock) == dump.threads.any(other => other.waits_for == lock)
+  }
 
   var stuck = List<Stuck>(), dumps_unchanged = List<Int>()
   for at, thread in dump.threads {
+    invariant are_stuck_below(at, earlier_dumps, latest, stuck)
+    invariant dumps_unchanged.size == at and every done in 0..at {
+      dumps_unchanged[done] == run_length(earlier_dumps, latest, dump.threads[done])
+    }
+
+    prove @previous.threads.find_where(each => each.id == thread.id) == earlier_by_id.get(thread.id)
     var dumps = 1
     if earlier_by_id.get(thread.id) is some(earlier)
         and is_unchanged(@previous, earlier, dump, at) {
@@ -48,16 +82,32 @@ pub fn History.advance(edit self, take dump: Dump, waits: [Wait]) -> List<Stuck>
       }
     }
 
+    prove dumps == run_length(earlier_dumps, latest, thread)
     dumps_unchanged.push(dumps)
   }
 
-  self = History { previous: dump, dumps_unchanged }
+  self = History { previous: dump, dumps_unchanged, seen: proof_only(earlier_dumps + [latest]) }
   stuck
+}
+
+fn positions_by_id(dump: Dump) -> Map<Str, Size> {
+  claim every id, at in result { at < dump.threads.size and dump.threads[at].id == id }
+  claim every at, thread in dump.threads { result.get(thread.id) == at }
+
+  var positions = Map<Str, Size>()
+  for at, thread in dump.threads { positions[thread.id] = at }
+  positions
 }
 
 // The name is compared too, since a system may give a dead thread's id to a new one.
 fn is_unchanged(earlier: Dump, earlier_at: Size, later: Dump, later_at: Size) -> Bool {
   require earlier_at < earlier.threads.size, later_at < later.threads.size
+  claim result == stillness.is_same(
+    snapshot_of(earlier),
+    earlier.threads[earlier_at],
+    snapshot_of(later),
+    later.threads[later_at],
+  )
 
   was = earlier.threads[earlier_at]
   now = later.threads[later_at]

@@ -4,9 +4,10 @@ import json { Json }
 import ./blockers { Blocker }
 import ./chains
 import ./dump { Dump, Group, Thread, is_grouping }
-import ./history { History, Stuck, has_not_moved }
+import ./history { History, Stuck, has_not_moved, snapshot_of }
 import ./locks { Wait }
 import ./main_thread { MainThread }
+import ./stillness { are_stuck }
 
 // Each thread that a report mentions is a position in its `threads`.
 pub type Report {
@@ -85,7 +86,8 @@ pub fn analyze(label: Str, is_cut_short: Bool, dump: Dump, edit past: History) -
   }
 
   claim every stuck in result.stuck { has_not_moved(old past.previous, dump, stuck.thread) }
-  claim identical(past.previous, dump)
+  claim are_stuck(old past.seen, snapshot_of(dump), result.stuck)
+  claim identical(past.previous, dump) and past.seen == old past.seen + [snapshot_of(dump)]
 
   waits = locks.find_waits(dump.threads)
   next = locks.link_threads(dump.threads, waits)
