@@ -10,7 +10,7 @@ import ./core/blockers
 import ./core/dump
 import ./core/history
 import ./core/layout
-import ./core/lines { LineReader, are_events_for }
+import ./core/lines { LineReader, are_compared, are_events_for, seen_after }
 import ./core/locks
 import ./core/main_thread
 import ./core/report
@@ -41,7 +41,7 @@ pub type Reader {
   claim @lines.transcript == so_far(@upload) and @unfinished_line == last_line(@upload)
 
 pub fn Reader.new() -> Reader {
-  claim result.upload.size == 0
+  claim result.upload.size == 0 and result.lines.seen().size == 0
 
   Reader {}
 }
@@ -53,11 +53,15 @@ pub fn Reader.push(edit self, chunk: [u8]) -> List<Event> {
   claim @upload == old @upload + chunk
   claim are_events_for(so_far(old @upload), so_far(@upload), result)
 
+  // Each report is compared with those that were returned before it, in any upload.
+  claim are_compared((old @lines).seen(), result)
+  claim @lines.seen() == seen_after((old @lines).seen(), result)
+
   var events = List<Event>(), rest = chunk
   while rest.find('\n') is some(line_end) {
     invariant @upload + rest == old @upload + chunk
     invariant @lines.transcript == so_far(@upload) and @unfinished_line == last_line(@upload)
-    invariant are_events_for(old @lines.transcript, @lines.transcript, events)
+    invariant lines.has_added(old @lines, [], @lines, events)
 
     proof transcript.a_break_ends_the_line(@upload, rest[..line_end])
     if @unfinished_line.is_empty() {
@@ -80,6 +84,8 @@ pub fn Reader.push(edit self, chunk: [u8]) -> List<Event> {
 // the next upload, whose first dump is compared with the last of this one.
 pub fn Reader.end_upload(edit self) -> List<Event> {
   claim are_events_for(so_far(old @upload), of_upload(old @upload), result)
+  claim are_compared((old @lines).seen(), result)
+  claim @lines.seen() == seen_after((old @lines).seen(), result)
   claim @upload.size == 0
 
   @upload = proof_only([])

@@ -6,6 +6,7 @@ import ./history { History }
 import ./layout { Line, Problem }
 import ./meaning
 import ./report { Report }
+import ./stillness { Snapshot, are_stuck }
 import ./transcript { Outcome, Transcript }
 import ./written { are_read_as, threads_in }
 
@@ -37,6 +38,38 @@ pub spec fn are_events_for(was: Transcript, now: Transcript, events: [Event]) ->
     and every i, event in events { is_event_for(now.outcomes[was.outcomes.size + i], event) }
 }
 
+// These are the dumps that have been reported, once these events have been given too.
+pub spec fn seen_after(seen: [Snapshot], events: [Event]) -> List<Snapshot> {
+  last = events.last() else return seen
+  earlier = seen_after(seen, events[..events.size - 1])
+  if last is :report(found) { earlier + [snapshot_in(found)] } else { earlier }
+}
+
+spec fn snapshot_in(found: Report) -> Snapshot {
+  Snapshot { threads: found.threads, groups: found.groups }
+}
+
+// Each report's stuck threads come from comparing it with just the reports that came before it.
+pub spec fn are_compared(seen: [Snapshot], events: [Event]) -> Bool {
+  last = events.last() else return true
+  earlier = events[..events.size - 1]
+  are_compared(seen, earlier)
+    and if last is :report(found) {
+      are_stuck(seen_after(seen, earlier), snapshot_in(found), found.stuck)
+    } else {
+      true
+    }
+}
+
+pub proof fn comparisons_join(seen: [Snapshot], first: [Event], second: [Event]) {
+  about are_compared(seen, first), are_compared(seen_after(seen, first), second)
+  claim seen_after(seen, first + second) == seen_after(seen_after(seen, first), second)
+  claim are_compared(seen, first + second)
+    == (are_compared(seen, first) and are_compared(seen_after(seen, first), second))
+
+  if second.size > 0 { comparisons_join(seen, first, second[..second.size - 1]) }
+}
+
 pub type LineReader {
   lines_read: Int = 0,
   draft: Draft? = none,
@@ -54,14 +87,20 @@ pub type LineReader {
     @draft is none
   }
 
+pub spec fn LineReader.seen(self) -> List<Snapshot> { @history.seen }
+
 // Between these two states of a reader, it added just the right events to the list.
 pub spec fn has_added(was: LineReader, earlier: [Event], now: LineReader, events: [Event]) -> Bool {
-  earlier.is_prefix_of(events)
-    and are_events_for(was.transcript, now.transcript, events[earlier.size..])
+  if not earlier.is_prefix_of(events) { return false }
+
+  added = events[earlier.size..]
+  are_events_for(was.transcript, now.transcript, added)
+    and are_compared(was.seen(), added)
+    and now.seen() == seen_after(was.seen(), added)
 }
 
 pub fn LineReader.new() -> LineReader {
-  claim result.transcript == Transcript {}
+  claim result.transcript == Transcript {} and result.seen().size == 0
 
   LineReader {}
 }
@@ -77,6 +116,7 @@ pub fn LineReader.read(edit self, text: [u8], edit events: List<Event>) {
 // The last line is whatever came after the upload's last line break.
 pub fn LineReader.end_upload(edit self, last_line: [u8]) -> List<Event> {
   claim are_events_for(old @transcript, (old @transcript).ended(meaning.of_text(last_line)), result)
+  claim are_compared((old self).seen(), result) and @seen() == seen_after((old self).seen(), result)
   claim @transcript == Transcript {}
 
   var events = List<Event>()

@@ -44,6 +44,7 @@ pub spec fn appears_stuck(earlier: [Snapshot], latest: Snapshot, thread: Thread)
 
 // The list has each thread that appears stuck, once, in order and with its count, and no other.
 pub spec fn are_stuck(earlier: [Snapshot], latest: Snapshot, stuck: [Stuck]) -> Bool {
+  opaque
   are_stuck_below(latest.threads.size, earlier, latest, stuck)
 }
 
