@@ -57,6 +57,10 @@ pub fn Reader.push(edit self, chunk: [u8]) -> List<Event> {
   claim are_compared((old @lines).seen(), result)
   claim @lines.seen() == seen_after((old @lines).seen(), result)
 
+  // No upload can hang it or make it panic, short of 2^63 lines or dumps.
+  claim terminates
+  claim never panics except [LineReader.count_line, history.one_more]
+
   var events = List<Event>(), rest = chunk
   while rest.find('\n') is some(line_end) {
     invariant @upload + rest == old @upload + chunk
@@ -87,6 +91,8 @@ pub fn Reader.end_upload(edit self) -> List<Event> {
   claim are_compared((old @lines).seen(), result)
   claim @lines.seen() == seen_after((old @lines).seen(), result)
   claim @upload.size == 0
+  claim terminates
+  claim never panics except [LineReader.count_line, history.one_more]
 
   @upload = proof_only([])
   @lines.end_upload(replace(edit @unfinished_line, []))

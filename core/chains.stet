@@ -125,9 +125,26 @@ spec fn are_places_so_far(next: [Size?], cycles: [List<Size>], places: [Place?])
   }
 }
 
+// No distance is as large as the number of threads that have places.
+spec fn are_near(places: [Place?]) -> Bool {
+  every known in places {
+    if known is some(place) { place.distance < places.count(each => each is not none) }
+  }
+}
+
+// The path's last thread has a place, or else the thread that it waits for does.
+spec fn has_placed_end(next: [Size?], path: [Size], places: [Place?]) -> Bool {
+  last = path.last() else return false
+  last < places.size
+    and last < next.size
+    and (places[last] is not none
+      or (next[last] is some(to) and to < places.size and places[to] is not none))
+}
+
 // Visits each thread once, and doesn't recurse, since a chain may be as long as the dump.
 pub fn follow(next: [Size?]) -> Chains {
   proved require is_closed(next)
+  claim never panics
   claim are_cycles(next, result.cycles, result.places)
   claim are_places(next, result.cycles, result.places)
   claim every place in result.places { is_in_range(next, result.cycles, place.end) }
@@ -138,7 +155,8 @@ pub fn follow(next: [Size?]) -> Chains {
     // Each walk places all that it visits, so a visited thread with no place is on the current
     // path.
     invariant every thread in 0..next.size { is_visited[thread] == (places[thread] is not none) }
-    invariant are_cycles_so_far(next, cycles, places)
+    invariant are_cycles_so_far(next, cycles, places) and are_near(places)
+    invariant every thread in 0..start { is_visited[thread] }
 
     if is_visited[start] { continue }
     path = walk(next, start, edit is_visited)
@@ -219,6 +237,7 @@ fn walk(next: [Size?], start: Size, edit is_visited: [Bool]) -> List<Size> {
       and path[0] == start
       and is_path(next, path)
       and last == path[path.size - 1]
+    decreases is_visited.count(visited => not visited)
 
     is_visited[to] = true
     path.push(to)
@@ -233,7 +252,12 @@ fn place_end(next: [Size?], path: [Size], edit cycles: List<List<Size>>, edit pl
   proved require path.size > 0 and is_path(next, path) and has_no_repeats(path)
   proved require are_places_so_far(next, cycles, places)
   proved require are_cycles_so_far(next, cycles, places)
-  proved require every thread in path { places[thread] is none }
+  proved require are_near(places) and every thread in path { places[thread] is none }
+  proved require if next[path[path.size - 1]] is some(to) {
+    to < next.size and (path.has(to) or places[to] is not none)
+  }
+
+  claim are_near(places) and has_placed_end(next, path, places)
   claim are_places_so_far(next, cycles, places)
   claim are_cycles_so_far(next, cycles, places)
   claim every thread in 0..next.size { path.has(thread) or places[thread] == (old places)[thread] }
@@ -247,6 +271,7 @@ fn place_end(next: [Size?], path: [Size], edit cycles: List<List<Size>>, edit pl
   cycle_start = path.find(to) else return
   cycle = path[cycle_start..]
   for at, thread in cycle {
+    invariant are_near(places)
     invariant every other in 0..next.size {
       if cycle[..at].has(other) {
         places[other] is some(place)
@@ -267,14 +292,19 @@ fn place_end(next: [Size?], path: [Size], edit cycles: List<List<Size>>, edit pl
 // Places the path's other threads, each one step behind the thread that it waits for.
 fn place_the_rest(next: [Size?], path: [Size], cycles: [List<Size>], edit places: [Place?]) {
   proved require is_closed(next) and is_path(next, path) and are_places_so_far(next, cycles, places)
-  claim are_places_so_far(next, cycles, places)
+  proved require are_near(places) and has_placed_end(next, path, places)
+  claim never panics
+  claim are_places_so_far(next, cycles, places) and are_near(places)
   claim every thread in 0..next.size {
     (places[thread] is not none) == (path.has(thread) or (old places)[thread] is not none)
   }
 
   claim every thread, known in old places { known is none or places[thread] == known }
 
-  for thread in reverse path {
+  for at, thread in reverse path {
+    invariant are_near(places) and has_placed_end(next, path, places)
+    invariant every done in path[at..] { places[done] is not none }
+
     if places[thread] is not none { continue }
     to = next[thread] else panic("a thread with no next was placed as an end")
     ahead = places[to] else panic("threads are placed from the end backward")

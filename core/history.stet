@@ -76,7 +76,7 @@ pub fn History.advance(edit self, take dump: Dump, waits: [Wait]) -> List<Stuck>
     var dumps = 1
     if earlier_by_id.get(thread.id) is some(earlier)
         and is_unchanged(@previous, earlier, dump, at) {
-      dumps = @dumps_unchanged[earlier].checked_add(1) else panic("under 2^63 dumps were read")
+      dumps = one_more(@dumps_unchanged[earlier])
       if should_be_moving(thread, dump.stack_of(at).frames, wanted_locks) {
         stuck.push(Stuck { thread: at, dumps })
       }
@@ -88,6 +88,11 @@ pub fn History.advance(edit self, take dump: Dump, waits: [Wait]) -> List<Stuck>
 
   self = History { previous: dump, dumps_unchanged, seen: proof_only(earlier_dumps + [latest]) }
   stuck
+}
+
+// This is public so that the Reader's claims can name the one panic that it allows here.
+pub fn one_more(dumps: Int) -> Int {
+  dumps.checked_add(1) else panic("under 2^63 dumps were read")
 }
 
 fn positions_by_id(dump: Dump) -> Map<Str, Size> {

@@ -136,7 +136,8 @@ pub fn LineReader.end_upload(edit self, last_line: [u8]) -> List<Event> {
   events
 }
 
-fn LineReader.count_line(edit self) {
+// This is public so that the Reader's claims can name it, since it would overflow at line 2^63.
+pub fn LineReader.count_line(edit self) {
   @lines_read += 1
   @transcript = proof_only(Transcript { ..@transcript, line_count: @lines_read })
 }
