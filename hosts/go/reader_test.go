@@ -62,6 +62,66 @@ func TestThreadsGroupsAndBadLines(t *testing.T) {
 		BadLine{9, "unknown_keyword", "the line doesn't begin with a known keyword"})
 }
 
+// The proofs stop at the JSON, so this checks that all of a large report gets through it.
+func TestEveryLineOfALargeDumpReachesGo(t *testing.T) {
+	const odd = "\"\\<&\x00\x1b\u2028\U0001f9f5"
+	var text strings.Builder
+	var threads []Thread
+	var groups []Group
+	var everyone []int
+	const count = 300
+	lock := func(thread, n int) string { return fmt.Sprintf("%s%d-%03d", odd, thread%count, n) }
+
+	text.WriteString("dump\n")
+	for i := range count {
+		thread := Thread{
+			ID: fmt.Sprint(odd, i), State: Blocked, Name: strings.Repeat(odd, i),
+			IsMain: i == 0, WaitsFor: lock(i+1, (i+1)%count), Group: i,
+		}
+		group := Group{Threads: []int{i}}
+		fmt.Fprintf(&text, "thread %s blocked %s\nwaits %s\n", thread.ID, thread.Name, thread.WaitsFor)
+		if thread.IsMain {
+			text.WriteString("main\n")
+		}
+		for n := range i + 1 {
+			frame := fmt.Sprint("frame ", odd, n)
+			fmt.Fprintf(&text, "holds %s\nat %s\n", lock(i, n), frame)
+			thread.Holds = append(thread.Holds, lock(i, n))
+			group.Stack.Frames = append(group.Stack.Frames, frame)
+		}
+		threads, groups, everyone = append(threads, thread), append(groups, group), append(everyone, i)
+	}
+	text.WriteString("end\n")
+
+	events, err := open(t, Options{}).Push([]byte(text.String()))
+	if err != nil || len(events) != 1 {
+		t.Fatal(len(events), err)
+	}
+	report, first := events[0].Report, 0
+	expectEqual(t, report.Threads, threads)
+	expectEqual(t, report.Groups, groups)
+	expectEqual(t, report.Deadlocks, [][]int{everyone})
+	expectEqual(t, report.Blockers, []Blocker{{CauseDeadlock, everyone, "", everyone}})
+	expectEqual(t, report.Main, &MainThread{0, everyone, &first, everyone[1:]})
+}
+
+func TestAnyByteInAnyPlaceLeavesTheReaderWorking(t *testing.T) {
+	const sample = "dump a\nthread 1 blocked ui\nmain\nat f\nholds a\nwaits a\nend\n"
+	reader := open(t, Options{})
+	for at := range len(sample) {
+		for b := range 256 {
+			damaged := []byte(sample)
+			damaged[at] = byte(b)
+			_, pushErr := reader.Push(damaged)
+			_, endErr := reader.EndUpload()
+			if err := errors.Join(pushErr, endErr); err != nil {
+				t.Fatalf("%q: %v", damaged, err)
+			}
+		}
+	}
+	expectEqual(t, upload(t, reader, sample)[0].Report.Deadlocks, [][]int{{0}})
+}
+
 func TestWaits(t *testing.T) {
 	events := upload(t, open(t, Options{}), "dump;thread 1 blocked;holds a;holds s;waits x;"+
 		"thread 2 blocked;holds s;waits a;thread 3 blocked;waits s;end;")
