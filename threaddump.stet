@@ -63,6 +63,7 @@ pub fn Reader.push(edit self, chunk: [u8]) -> List<Event> {
 
   var events = List<Event>(), rest = chunk
   while rest.find('\n') is some(line_end) {
+    // The reader is just as it would be if the chunk had stopped before `rest`.
     invariant @upload + rest == old @upload + chunk
     invariant @lines.transcript == so_far(@upload) and @unfinished_line == last_line(@upload)
     invariant lines.has_added(old @lines, [], @lines, events)

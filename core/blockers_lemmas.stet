@@ -62,7 +62,6 @@ proof fn roots_are_blockers(dump: Dump, followed: Chains, found: Map<Root, Block
   claim are_blockers(dump, found.values())
 
   prove every root, blocker in found { is_blocker(dump, blocker) } by {
-    unfold describes(dump, followed, root, Blocker { ..blocker, held_up: [] })
     prove every at in 0..dump.threads.size {
       is_held_up(dump.threads, at, blocker)
         == (is_waiting(dump.threads, at) and root_for(dump, followed, at) == root)
@@ -82,9 +81,7 @@ proof fn root_is_reached(dump: Dump, followed: Chains, root: Root, blocker: Bloc
   }
 
   if root_for(dump, followed, thread) == root {
-    unfold describes(dump, followed, root, Blocker { ..blocker, held_up: [] })
     chains.reaches_its_end(next, followed, thread)
-    prove is_at(dump.threads, after_waits(next, thread, followed.places[thread].distance), blocker)
   } else {
     prove every steps: Size {
       not is_at(dump.threads, after_waits(next, thread, steps), blocker)
@@ -122,11 +119,9 @@ pub proof fn nobody_else_is_blamed(dump: Dump, blocker: Blocker) {
 
   unfold is_blocker(dump, blocker)
   prove is_held_up(dump.threads, blocker.held_up[0], blocker)
-  unfold is_held_up(dump.threads, blocker.held_up[0], blocker)
   prove every i, blamed in blocker.threads { is_waited_for(dump.threads, blocker, blamed) } by {
     if blocker.cause == :deadlock {
       waiter = blocker.threads[if i == 0 { blocker.threads.size - 1 } else { i - 1 }]
-      prove locks.waits_on(dump.threads, waiter, blamed)
       is_listed(dump, blocker, waiter, 0)
     } else {
       prove every steps: Size {
@@ -156,9 +151,6 @@ proof fn is_listed(dump: Dump, blocker: Blocker, thread: Int, steps: Size) {
   require is_blocker(dump, blocker), is_waiting(dump.threads, thread)
   require is_at(dump.threads, after_waits(links(dump.threads), thread, steps), blocker)
   claim blocker.held_up.has(thread)
-
-  unfold is_blocker(dump, blocker)
-  prove is_held_up(dump.threads, thread, blocker)
 }
 
 // The last wait on the way to a blocker is for a lock that the blamed thread holds.
@@ -169,7 +161,6 @@ proof fn last_wait_is_for(dump: Dump, blocker: Blocker, blamed: Size, thread: In
   claim is_waited_for(dump.threads, blocker, blamed)
   decreases steps
 
-  unfold is_blocker(dump, blocker)
   is_listed(dump, blocker, thread, steps)
   if steps > 0 and links(dump.threads)[thread] is some(owner) {
     prove locks.waits_on(dump.threads, thread, owner)

@@ -155,8 +155,10 @@ pub fn follow(next: [Size?]) -> Chains {
     // Each walk places all that it visits, so a visited thread with no place is on the current
     // path.
     invariant every thread in 0..next.size { is_visited[thread] == (places[thread] is not none) }
-    invariant are_cycles_so_far(next, cycles, places) and are_near(places)
     invariant every thread in 0..start { is_visited[thread] }
+
+    // A place never changes once it's given, so each cycle keeps its own threads.
+    invariant are_cycles_so_far(next, cycles, places) and are_near(places)
 
     if is_visited[start] { continue }
     path = walk(next, start, edit is_visited)
@@ -209,9 +211,6 @@ pub fn leading_to(next: [Size?], goal: Size) -> List<Size> {
   var threads = List<Size>()
   for thread, place in chains.places {
     invariant is_rising(threads, thread)
-    invariant every other in 0..thread {
-      threads.has(other) == (other != goal and chains.places[other].end == :thread(goal))
-    }
 
     if place.end == :thread(goal) and thread != goal { threads.push(thread) }
   }
@@ -271,7 +270,6 @@ fn place_end(next: [Size?], path: [Size], edit cycles: List<List<Size>>, edit pl
   cycle_start = path.find(to) else return
   cycle = path[cycle_start..]
   for at, thread in cycle {
-    invariant are_near(places)
     invariant every other in 0..next.size {
       if cycle[..at].has(other) {
         places[other] is some(place)
@@ -301,9 +299,8 @@ fn place_the_rest(next: [Size?], path: [Size], cycles: [List<Size>], edit places
 
   claim every thread, known in old places { known is none or places[thread] == known }
 
-  for at, thread in reverse path {
+  for thread in reverse path {
     invariant are_near(places) and has_placed_end(next, path, places)
-    invariant every done in path[at..] { places[done] is not none }
 
     if places[thread] is not none { continue }
     to = next[thread] else panic("a thread with no next was placed as an end")

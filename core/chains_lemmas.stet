@@ -17,9 +17,7 @@ pub proof fn no_cycle_is_missed(next: [Size?], chains: Chains, cycle: [Size]) {
     stays_in(next, chains.cycles[k], cycle[cycle.size - 1], cycle[0])
 
     // No wait leads out of the cycle that was found, so it has all that follow the first thread.
-    prove every i in 0..cycle.size { chains.cycles[k].has(cycle[i]) } by {
-      spreads(next, cycle, chains.cycles[k], 0, i)
-    }
+    prove every i in 0..cycle.size { chains.cycles[k].has(cycle[i]) }
   }
 }
 
@@ -83,13 +81,7 @@ pub proof fn keeps_its_end(next: [Size?], chains: Chains, thread: Int, steps: In
 
   decreases steps
 
-  if steps > 0 and next[thread] is some(to) {
-    if chains.places[thread].distance == 0 and chains.places[thread].end is :cycle(at) {
-      stays_in(next, chains.cycles[at], thread, to)
-    }
-
-    keeps_its_end(next, chains, to, steps - 1)
-  }
+  if steps > 0 and next[thread] is some(to) { keeps_its_end(next, chains, to, steps - 1) }
 }
 
 // With the goal's own wait taken out, the chains that end at it are those that passed through it.

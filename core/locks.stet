@@ -160,13 +160,9 @@ pub fn link_threads(threads: [Thread], waits: [Wait]) -> List<Size?> {
   claim are_links(threads, result) and result == links(threads)
 
   var next = List<Size?>.filled(threads.size, none)
-  for at, wait in waits {
+  for wait in waits {
     invariant every waiter, link in next {
       if link is some(owner) { waits_on(threads, waiter, owner) }
-    }
-
-    invariant every done in waits[..at] {
-      if done.owner is :known(holder) { next[done.thread] == holder.thread }
     }
 
     if wait.owner is :known(holder) { next[wait.thread] = holder.thread }

@@ -26,7 +26,6 @@ pub proof fn a_break_ends_the_line(text: [u8], more: [u8]) {
   claim last_line(text + more + ['\n']).size == 0
 
   half_a_line_is_kept(text, more)
-  parts_join(text + more, '\n', [])
   prove whole_lines(text + more + ['\n'])
     == whole_lines(text) + [meaning.of_text(last_line(text) + more)]
 }
