@@ -42,10 +42,11 @@ pub type Dump {
   claim every stack, at in @group_by_stack { at < @groups.size and @groups[at].stack == stack }
   claim every at, group in @groups { @group_by_stack.get(group.stack) == at }
 
-// The sizes add up, each thread is listed in its own group and no other, and no two groups have
-// the same stack.
+// The sizes add up, no group is empty, each thread is listed in its own group and no other, and no
+// two groups have the same stack.
 pub spec fn is_grouping(groups: [Group], threads: [Thread]) -> Bool {
   groups.sum(group => group.threads.size) == threads.size
+    and (every group in groups { group.threads.size > 0 })
     and (every at, thread in threads {
       thread.group < groups.size and groups[thread.group].threads.has(at)
     })
