@@ -1,5 +1,5 @@
 import threaddump { Stuck }
-import ./helpers { reports_of }
+import ./helpers { events_of, reports_of }
 
 // The stuck threads of each report. A semicolon stands for a line break, and a bar for the end of
 // one dump and the start of another.
@@ -47,4 +47,11 @@ test "in a dump that's cut short, only the threads that were read whole can be s
 
   // Both dumps are cut at the same place, which says nothing about the rest of that stack.
   expect stuck_in("{dump};dump;{dump};") == [[], [Stuck { thread: 0, dumps: 2 }]]
+}
+
+test "a dump whose first line is bad is skipped, and the next is compared with the last reported" {
+  upload = "dump;{spinning};end;dmup;{spinning};at deeper;end;dump;{spinning};end;"
+  [:report(_), :bad_line(bad), :report(last)] =
+    events_of(upload.replace(";", "\n")) else panic("the second dump should be skipped")
+  expect bad.number == 5 and last.stuck == [Stuck { thread: 0, dumps: 2 }]
 }
