@@ -113,14 +113,31 @@ A state is `running`, `blocked` (on a lock, a disk or the network) or `idle` (as
 
 ## What's proved, and what's tested
 
-These are proved of every report, in terms of the threads that were read for its dump:
+The proofs cover the Stet library, from the bytes that it is given to the events that it returns, at any size.
 
-- Every wait in a reported deadlock is in that dump, for a lock that only the next thread holds. No such cycle is missed.
-- Group sizes add up exactly to the number of threads. Each thread is in one group, which has the stack that it was read with, and no two groups have the same stack.
-- Every wait is listed. Its owner is unknown exactly when no thread holds the lock, and a known owner is the lock's only holder.
-- The main thread's chain begins at it, each step is a real wait, and it doesn't stop early.
-- A stuck thread has the same id, locks and whole stack as a thread of the dump that it was compared with.
+**From text to threads**
 
-It is also proved that no index or sum in the library's own code can fail, apart from counting lines past 2^63. Five assumptions of its own, such as that every thread on a chain was visited, are checked on every call. If one failed, or memory ran out, Go would get an error and that Reader would be closed.
+- The dumps and bad lines that are reported, and each report's threads, depend on the text alone, however it was split into chunks.
+- Each `dump` line gives exactly one report. Its threads come from the unbroken run of lines that follows, up to the first `end`, `dump` or bad line. It is marked as cut short exactly when that run doesn't stop at an `end`.
+- A report has one thread for each `thread` line of that run, in order, with the id, state, name, frames and locks that were written. Only the last thread of a cut dump is marked as cut off, and no half line is used.
+- A line is bad exactly when the layout says so, as when an id repeats. It is reported with its number and problem, unless lines are already being skipped.
 
-The rest is only tested: turning text into threads and dumps, whatever the chunks and cuts; that no wait or deadlock is listed twice; the blockers; who waits behind the main thread; that no stuck thread is missed, and for how many dumps; and the JSON and Go code that carry a report to its caller. The tests compare whole reports with a slow model, on generated uploads that are cut at any byte.
+**What a report says about those threads**
+
+- Group sizes add up exactly to the number of threads. Each thread is in one group, which has its stack. No group is empty, and no two have the same stack.
+- Every wait is listed once. Its owner is unknown exactly when no thread holds the lock, and a known owner is the lock's only holder.
+- Every wait in a reported deadlock is in that dump, for a lock that only the next thread holds. No such cycle is missed or listed twice.
+- Each blocker has the right cause, threads and lock, and lists exactly the threads whose waits lead to it. Each waiting thread is under one blocker, and the one that holds up the most comes first.
+- Every thread that a blocker blames holds a lock that one of its held-up threads waits for.
+- The main thread's chain begins at it, each step is a real wait, and it neither repeats nor stops early. Its blocker is the one that holds it up, and the threads behind it are exactly those whose waits lead to it.
+- The stuck threads are exactly those that the table above describes. Each count is the number of reports in a row, from this Reader, that show the thread whole and unchanged.
+
+It is also proved that reading always finishes and never panics, short of 2^63 lines or dumps.
+
+**Where the proofs stop**
+
+- They rest on Stet's standard library, and on the rules as they are written out in [core/meaning.stet](core/meaning.stet), [written.stet](core/written.stet), [transcript.stet](core/transcript.stet), [stillness.stet](core/stillness.stet) and beside the code. Tests check those against examples, and against a slow model on generated uploads that are cut at any byte.
+- A dump is what the text says it is. If both the `end` and the `dump` between two dumps are lost, and no line after that is bad, as a repeated id would be, they are read as one.
+- They say nothing of how much time or memory a call takes. Memory is checked as the library runs. If it runs out, Go gets an error and that Reader is closed.
+
+**Only tested:** the order of groups, and of blockers that hold up equally many; the JSON and Go code that carry events to a caller, including concurrent callers and the memory limit; and `triage`. The order of deadlocks, and which thread of a cycle comes first, are checked only by examples.
