@@ -170,6 +170,14 @@ fn blocker_at(dump: Dump, holders: Map<Text, List<Size>>, followed: Chains, end:
     return Blocker { cause, threads: [last] }
   }
 
+  // If the lock had just one holder, the chain would have gone on to it.
+  prove if holders.get(lock) is some(found) { found.size > 1 } by {
+    if holders.get(lock) is some(found) {
+      prove is_holder(dump.threads, found[0], lock)
+      prove not locks.waits_on(dump.threads, last, found[0])
+    }
+  }
+
   match holders.get(lock) {
     some(threads) => Blocker { cause: :several_owners, threads, lock }
     none => Blocker { cause: :unknown_owner, threads: [], lock }
