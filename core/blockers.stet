@@ -172,10 +172,7 @@ fn blocker_at(dump: Dump, holders: Map<Text, List<Size>>, followed: Chains, end:
 
   // If the lock had just one holder, the chain would have gone on to it.
   prove if holders.get(lock) is some(found) { found.size > 1 } by {
-    if holders.get(lock) is some(found) {
-      prove is_holder(dump.threads, found[0], lock)
-      prove not locks.waits_on(dump.threads, last, found[0])
-    }
+    if holders.get(lock) is some(found) { prove is_holder(dump.threads, found[0], lock) }
   }
 
   match holders.get(lock) {

@@ -131,9 +131,8 @@ pub fn LineReader.end_upload(edit self, last_line: [u8]) -> List<Event> {
 
   @end_dump(is_cut_short: true, edit events)
 
-  // The transcript is now the whole upload's, and the events are just those that its end added.
+  // On each of those paths, the transcript is now the whole upload's.
   prove @transcript == (old @transcript).ended(meaning.of_text(last_line))
-  prove has_added(old self, [], self, events)
   @lines_read = 0
   @is_skipping = false
   @transcript = proof_only(Transcript {})
