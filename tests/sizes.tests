@@ -88,3 +88,11 @@ test "a thread is counted as stuck through hundreds of dumps" {
     expect reports[at].stuck == [Stuck { thread: 0, dumps: at + 1 }]
   }
 }
+
+// If the name were read once for each thread, this would run into the test's time limit.
+test "a long lock name doesn't slow down the threads that are held up behind it" {
+  long = "x".repeat(16_000_000)
+  waiters = numbered(20_000, id => "thread {id} blocked;waits a")
+  report = report_of("thread first blocked;holds a;waits {long};{waiters}")
+  expect report.blockers.map(blocker => blocker.held_up.size) == [20_001]
+}
