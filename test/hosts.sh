@@ -8,6 +8,9 @@ cd hosts/go
 go vet ./...
 go test -race -count=1 ./...
 
+# This one is left out of that run, since the race detector would swamp the times that it compares.
+go test -count=1 -run TestTimeIsInProportion ./cmd/triage
+
 work=$(mktemp -d)
 trap 'rm -r "$work"' EXIT
 go build -o "$work/triage" ./cmd/triage
