@@ -104,8 +104,10 @@ pub spec fn blames_only_holders(threads: [Thread], blocker: Blocker) -> Bool {
   }
 }
 
-// Chains that stop at one lock share a root, though they end at different waiters.
-type Root = thread(Size) | cycle(Size) | lock(Text)
+// Chains that stop at one lock share a root, though they end at different waiters. Each thread in
+// a chain looks its root up, so a lock is given by its first waiter and not by its name, which may
+// be of any length.
+type Root = thread(Size) | cycle(Size) | lock(first_waiter: Size)
 
 // The blocker that holds up the most threads comes first.
 pub fn find(dump: Dump, waits: [Wait], followed: Chains) -> List<Blocker> {
@@ -113,6 +115,7 @@ pub fn find(dump: Dump, waits: [Wait], followed: Chains) -> List<Blocker> {
   claim are_blockers(dump, result) and is_worst_first(result)
 
   holders = locks.find_holders(dump.threads)
+  first_waiters = find_first_waiters(dump.threads)
   var blockers_by_root = Map<Root, Blocker>()
   for done, wait in waits {
     invariant are_gathered(
@@ -123,7 +126,7 @@ pub fn find(dump: Dump, waits: [Wait], followed: Chains) -> List<Blocker> {
     )
 
     end = followed.places[wait.thread].end
-    root = root_of(dump, end)
+    root = root_of(first_waiters, end)
     prove root_for(dump, followed, wait.thread) == root
     proof chains.reaches_its_end(links(dump.threads), followed, wait.thread)
     edit blocker =
@@ -137,16 +140,27 @@ pub fn find(dump: Dump, waits: [Wait], followed: Chains) -> List<Blocker> {
   blockers
 }
 
-fn root_of(dump: Dump, end: End) -> Root {
-  require if end is :thread(last) { last < dump.threads.size } else { true }
+// Returns, for each thread that waits, the first thread that waits for the same lock.
+fn find_first_waiters(threads: [Thread]) -> List<Size?> {
+  claim result.size == threads.size
+  claim every at, thread in threads { result[at] == first_waiter(threads, thread.waits_for) }
+
+  var first_waiters = List<Size?>.filled(threads.size, none), first_by_lock = Map<Str, Size>()
+  for at, thread in threads {
+    invariant every lock: Text { first_by_lock.get(lock) == first_waiter(threads[..at], lock) }
+
+    if thread.waits_for is some(lock) { first_waiters[at] = first_by_lock.get_or_insert(lock, at) }
+  }
+
+  first_waiters
+}
+
+fn root_of(first_waiters: [Size?], end: End) -> Root {
+  require if end is :thread(last) { last < first_waiters.size } else { true }
 
   match end {
     :cycle(at) => :cycle(at)
-    :thread(last) => if dump.threads[last].waits_for is some(lock) {
-      :lock(lock)
-    } else {
-      :thread(last)
-    }
+    :thread(last) => if first_waiters[last] is some(first) { :lock(first) } else { :thread(last) }
   }
 }
 
@@ -158,7 +172,8 @@ fn blocker_at(dump: Dump, holders: Map<Text, List<Size>>, followed: Chains, end:
     :cycle(at) => at < followed.cycles.size
   }
 
-  claim stands_for(dump, followed, root_of(dump, end), result) and result.held_up.size == 0
+  claim root_at(dump, end) is some(root) and stands_for(dump, followed, root, result)
+  claim result.held_up.size == 0
 
   last = match end {
     :cycle(at) => return Blocker { cause: :deadlock, threads: followed.cycles[at] }

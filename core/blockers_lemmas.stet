@@ -10,11 +10,21 @@ spec fn is_followed(threads: [Thread], followed: Chains) -> Bool {
     }
 }
 
+spec fn first_waiter(threads: [Thread], lock: Text?) -> Size? {
+  if lock is none { return none }
+  Size.of(try threads.find_where(thread => thread.waits_for == lock))
+}
+
 spec fn root_for(dump: Dump, followed: Chains, thread: Int) -> Root? {
-  match (try followed.places.get(thread)).end {
+  root_at(dump, (try followed.places.get(thread)).end)
+}
+
+spec fn root_at(dump: Dump, end: End) -> Root? {
+  match end {
     :cycle(at) => :cycle(at)
-    :thread(last) => if (try dump.threads.get(last)).waits_for is some(lock) {
-      :lock(lock)
+    :thread(last) => if first_waiter(dump.threads, (try dump.threads.get(last)).waits_for)
+        is some(first) {
+      :lock(first)
     } else {
       :thread(last)
     }
@@ -33,7 +43,7 @@ spec fn describes(dump: Dump, followed: Chains, root: Root, blocker: Blocker) ->
     :cycle(at) => blocker.cause == :deadlock
       and at < followed.cycles.size
       and blocker.threads == followed.cycles[at]
-    :lock(lock) => blocker.lock == lock
+    :lock(first) => first_waiter(dump.threads, blocker.lock) == first
   }
 }
 
