@@ -4,6 +4,7 @@ import (
 	"bufio"
 	"encoding/json"
 	"errors"
+	"fmt"
 	"io"
 	"os"
 	"path/filepath"
@@ -72,5 +73,19 @@ func TestReadErrors(t *testing.T) {
 	}
 	if _, _, err := runTriage(false, nil, filepath.Join(t.TempDir(), "none")); !errors.Is(err, os.ErrNotExist) {
 		t.Error(err)
+	}
+}
+
+func TestALongNameIsNotRepeatedForEachSharedLock(t *testing.T) {
+	upload := "dump\nthread first running " + strings.Repeat("é", 10_000) + "\n"
+	var others string
+	for n := range 500 {
+		upload += fmt.Sprintf("holds l%d\n", n)
+		others += fmt.Sprintf("thread %d blocked\nholds l%d\nwaits l%d\n", n, n, n)
+	}
+	out, _, err := runTriage(false, strings.NewReader(upload+others+"end\n"))
+	want := "held up by the holders of l499: " + strings.Repeat("é", 200) + "… #first, #499\n"
+	if !strings.Contains(out, want) || err != nil {
+		t.Errorf("printed %d bytes for %d, and not %q: %v", len(out), len(upload+others), want, err)
 	}
 }
