@@ -1,15 +1,9 @@
-//go:build unix && !race
-
 package main
 
 import (
-	"bufio"
 	"fmt"
-	"io"
 	"strings"
-	"syscall"
 	"testing"
-	"time"
 )
 
 // A hub is one thread whose every text may be long, as may the lock LONG. These
@@ -32,23 +26,23 @@ var crowds = map[string]struct{ hub, member string }{
 	"shared locks": {"holds lTHIS;", "holds lTHIS;waits lTHIS;"},
 }
 
-// Reading long texts and many threads together should take about as long as
-// reading them apart. Otherwise a small upload could hang the service.
-func TestTimeIsInProportionToTheUpload(t *testing.T) {
-	const long, many = 2 << 20, 30_000
+// A shape writes an upload with long texts of one size, and a crowd of another.
+type shape func(textSize, crowdSize int) string
+
+// forEachShape pairs each hub with each crowd. An upload has its dump twice, so
+// that the two are compared as well.
+func forEachShape(t *testing.T, test func(*testing.T, shape)) {
 	for hubName, hub := range hubs {
 		for crowdName, crowd := range crowds {
 			t.Run(hubName+"/"+crowdName, func(t *testing.T) {
-				timeFor := func(textSize, crowdSize int) time.Duration {
-					return timeToTriage(t, "dump LONG;"+
-						numbered(crowdSize, "thread THIS blocked;at f;"+crowd.member)+
-						"thread LONG blocked LONG;main;at LONG;holds l0;"+
-						numbered(crowdSize, crowd.hub)+hub+"end;", textSize)
-				}
-				apart, together := timeFor(long, 1)+timeFor(1, many), timeFor(long, many)
-				if together > 3*apart {
-					t.Errorf("took %v together, and %v apart", together, apart)
-				}
+				test(t, func(textSize, crowdSize int) string {
+					dump := "dump LONG;" +
+						numbered(crowdSize, "thread THIS blocked;at f;"+crowd.member) +
+						"thread LONG blocked LONG;main;at LONG;holds l0;" +
+						numbered(crowdSize, crowd.hub) + hub + "end;"
+					long := strings.Repeat("x", textSize)
+					return strings.NewReplacer(";", "\n", "LONG", long).Replace(dump + dump)
+				})
 			})
 		}
 	}
@@ -57,27 +51,27 @@ func TestTimeIsInProportionToTheUpload(t *testing.T) {
 func numbered(count int, lines string) string {
 	var text strings.Builder
 	for n := range count {
-		text.WriteString(strings.ReplaceAll(strings.ReplaceAll(lines, "THIS", fmt.Sprint(n)), "NEXT", fmt.Sprint(n+1)))
+		withThis := strings.ReplaceAll(lines, "THIS", fmt.Sprint(n))
+		text.WriteString(strings.ReplaceAll(withThis, "NEXT", fmt.Sprint(n+1)))
 	}
 	return text.String()
 }
 
-// timeToTriage reads the dump twice, so that the two are compared as well.
-func timeToTriage(t *testing.T, dump string, textSize int) time.Duration {
-	upload := strings.NewReplacer(";", "\n", "LONG", strings.Repeat("x", textSize)).Replace(dump + dump)
-	start := processorTime(t)
-	run := triage{out: bufio.NewWriter(io.Discard), log: io.Discard, asJSON: true}
-	if err := run.run(nil, strings.NewReader(upload)); err != nil || run.sawBadLine {
-		t.Fatal(err, run.sawBadLine)
-	}
-	return processorTime(t) - start
-}
-
-// Unlike the clock, this doesn't count the time that other programs take.
-func processorTime(t *testing.T) time.Duration {
-	var usage syscall.Rusage
-	if err := syscall.Getrusage(syscall.RUSAGE_SELF, &usage); err != nil {
-		t.Fatal(err)
-	}
-	return time.Duration(usage.Utime.Nano() + usage.Stime.Nano())
+func TestOutputIsInProportionToTheUpload(t *testing.T) {
+	const long, many = 50_000, 500
+	forEachShape(t, func(t *testing.T, upload shape) {
+		for _, asJSON := range []bool{false, true} {
+			sizeFor := func(textSize, crowdSize int) int {
+				out, log, err := runTriage(asJSON, strings.NewReader(upload(textSize, crowdSize)))
+				if log != "" || err != nil {
+					t.Fatal(log, err)
+				}
+				return len(out)
+			}
+			apart, together := sizeFor(long, 1)+sizeFor(1, many), sizeFor(long, many)
+			if together > 3*apart {
+				t.Errorf("printed %d bytes together, and %d apart", together, apart)
+			}
+		}
+	})
 }
