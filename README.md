@@ -12,7 +12,7 @@ cd hosts/go
 go run ./cmd/triage ../../examples/freeze.txt
 ```
 
-`triage [-json] [FILE...]` is a small caller. It reads one process's uploads in order, or standard input, and exits with 1 after a bad line or a file that it can't read. For the example's second dump, it begins:
+`triage [-json] [FILE...]` is a small caller. It reads one process's uploads in order, or standard input, and exits with 1 after a bad line or a file that it can't read. Without `-json`, it shows just the first 200 characters of a thread's name or id. For the example's second dump, it begins:
 
 ```text
 dump 09:44:05: 4 threads, cut short

@@ -92,7 +92,17 @@ func (p printer) describe(blocker threaddump.Blocker) string {
 }
 
 func (p printer) name(thread int) string {
-	return strings.TrimSpace(p.Threads[thread].Name + " #" + p.Threads[thread].ID)
+	return strings.TrimSpace(shorten(p.Threads[thread].Name) + " #" + shorten(p.Threads[thread].ID))
+}
+
+// A thread is named once for each lock that it shares, so a very long name or
+// id would make the output far larger than the upload.
+func shorten(text string) string {
+	const shown = 200 // characters
+	if start := fmt.Sprintf("%.*s", shown, text); len(start) < len(text) {
+		return start + "…"
+	}
+	return text
 }
 
 // names lists the first few threads, and counts the others.
