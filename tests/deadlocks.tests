@@ -24,6 +24,17 @@ test "waits from different dumps never make a cycle" {
   }
 }
 
+test "a cycle isn't reported if a later line shows that its threads may have run together" {
+  upload = each(
+    "dump\n{first_half}at fdump\n{second_half}thread 1 running\nend\n",
+    "dump\n{first_half}main\nat fdump\n{second_half}main\nend\n",
+    "dump\nthread 1 blocked\nwaits a\nat fthread 2 blocked\nholds a\nwaits b\nend\n",
+  )
+
+  [:report(report), :bad_line(_)] = events_of(upload) else panic("the last thread has a bad line")
+  expect report.deadlocks.is_empty()
+}
+
 test "a cycle in a dump that's cut short is reported" {
   expect reports_of("dump\n{first_half}{second_half}at Sto")[0].deadlocks == [[0, 1]]
 }
