@@ -98,6 +98,8 @@ A state is `running`, `blocked` (on a lock, a disk or the network) or `idle` (as
 
 **A bad line** is reported with its number. The lines after it are skipped until the next `dump`.
 
+**Two lines clash** if the second repeats an id or `main` in one dump, or `waits` in one thread. The second is a bad line, and text may have been lost anywhere between them. So the dump is cut short just before the thread that has the first, and a report can't join two dumps or two threads there.
+
 ## What a report has
 
 [hosts/go/report.go](hosts/go/report.go) has the types. A thread is always given by its index in `Threads`.
@@ -119,7 +121,7 @@ The proofs cover the Stet library, from the bytes that it is given to the events
 
 - The dumps and bad lines that are reported, and each report's threads, depend on the text alone, however it was split into chunks.
 - Each `dump` line gives exactly one report. Its threads come from the unbroken run of lines that follows, up to the first `end`, `dump` or bad line. It is marked as cut short exactly when that run doesn't stop at an `end`.
-- A report has one thread for each `thread` line of that run, in order, with the id, state, name, frames and locks that were written. Only the last thread of a cut dump is marked as cut off, and no half line is used.
+- A report has one thread for each `thread` line of that run, in order, with the id, state, name, frames and locks that were written. After a clash, it has just those before the thread with the first of the two lines. Only the last thread of a cut dump is marked as cut off, and no half line is used.
 - A line is bad exactly when the layout says so, as when an id repeats. It is reported with its number and problem, unless lines are already being skipped.
 
 **What a report says about those threads**
@@ -137,7 +139,7 @@ It is also proved that reading always finishes and never panics, short of 2^63 l
 **Where the proofs stop**
 
 - They rest on Stet's standard library, and on the rules as they are written out in [core/meaning.stet](core/meaning.stet), [written.stet](core/written.stet), [transcript.stet](core/transcript.stet), [stillness.stet](core/stillness.stet) and beside the code. Tests check those against examples, and against a slow model on generated uploads that are cut at any byte.
-- A dump is what the text says it is. If both the `end` and the `dump` between two dumps are lost, and no line after that is bad, as a repeated id would be, they are read as one.
+- A dump is what the text says it is. If text is lost from the middle of an upload, and no bad line shows it, two dumps or two threads are read as one, and may show a deadlock that never existed. It is only tested that when one loss does cause a bad line, nothing false is reported.
 - They say nothing of how much time or memory a call takes. Memory is checked as the library runs. If it runs out, Go gets an error and that Reader is closed.
 
 **Only tested:** the order of groups, and of blockers that hold up equally many; the JSON and Go code that carry events to a caller, including concurrent callers and the memory limit; and `triage`. The order of deadlocks, and which thread of a cycle comes first, are checked only by examples.

@@ -1,9 +1,12 @@
 // A dump whose lines are still arriving.
 
-import ./dump { Dump, Entry }
+import ./dump { Dump, Entry, Thread }
 import ./layout { Heading, Problem }
 import ./meaning { Meaning }
-import ./written { Written, after, are_read_as, is_read_as, refusal }
+import ./written { Written, after, are_read_as, clash, is_read_as, refusal, trusted }
+
+// Why a line can't come next. It may clash with a line of an earlier thread, or of the latest.
+pub data Refusal { problem: Problem, clashing_thread: Size? = none }
 
 pub type Draft {
   pub readonly label: Text,
@@ -35,10 +38,11 @@ spec fn is_entry_of(thread: Written, entry: Entry) -> Bool {
 }
 
 // The draft took the line in, or else refused it for the right reason and didn't change.
-spec fn has_read(was: Draft, line: Meaning, now: Draft, problem: Problem?) -> Bool {
-  problem == refusal(was.written, line)
+spec fn has_read(was: Draft, line: Meaning, now: Draft, refused: Refusal?) -> Bool {
+  refused?.problem == refusal(was.written, line)
+    and refused?.clashing_thread == clash(was.written, line)
     and now.label == was.label
-    and now.written == if problem is none { after(was.written, line) } else { was.written }
+    and now.written == if refused is none { after(was.written, line) } else { was.written }
 }
 
 pub fn Draft.new(take label: Text) -> Draft {
@@ -47,12 +51,14 @@ pub fn Draft.new(take label: Text) -> Draft {
   Draft { label }
 }
 
-pub fn Draft.start_thread(edit self, take heading: Heading) fails Problem {
+pub fn Draft.start_thread(edit self, take heading: Heading) fails Refusal {
   spec line = Meaning.thread((old heading).id, (old heading).state, (old heading).name)
-  claim has_read(old self, line, self, if fails problem { problem } else { none })
+  claim has_read(old self, line, self, if fails refused { refused } else { none })
 
-  // Two dumps may have run together, and their waits could make up a cycle that never existed.
-  if @ids.has(heading.id) { fail :repeated_id }
+  if @ids.has(heading.id) {
+    clashing_thread = @find_or_latest(thread => thread.id == heading.id)
+    fail Refusal { problem: :repeated_id, clashing_thread }
+  }
 
   @ids.add(heading.id)
   if @entry.take() is some(entry) { add_thread(edit @dump, entry, is_cut_off: false) }
@@ -60,49 +66,69 @@ pub fn Draft.start_thread(edit self, take heading: Heading) fails Problem {
   @written = proof_only(after(@written, line))
 }
 
-pub fn Draft.mark_main(edit self) fails Problem {
-  claim has_read(old self, :main, self, if fails problem { problem } else { none })
+pub fn Draft.mark_main(edit self) fails Refusal {
+  claim has_read(old self, :main, self, if fails refused { refused } else { none })
 
-  edit entry = @entry else fail :outside_thread
-  if @has_main { fail :second_main }
+  if @has_main {
+    clashing_thread = @find_or_latest(thread => thread.is_main)
+    fail Refusal { problem: :second_main, clashing_thread }
+  }
+
+  edit entry = @entry else fail Refusal { problem: :outside_thread }
   entry.is_main = true
   @has_main = true
   @written = proof_only(after(@written, :main))
 }
 
-pub fn Draft.add_frame(edit self, take frame: Text) fails Problem {
+pub fn Draft.add_frame(edit self, take frame: Text) fails Refusal {
   spec line = Meaning.at(old frame)
-  claim has_read(old self, line, self, if fails problem { problem } else { none })
+  claim has_read(old self, line, self, if fails refused { refused } else { none })
 
-  edit entry = @entry else fail :outside_thread
+  edit entry = @entry else fail Refusal { problem: :outside_thread }
   entry.stack.frames.push(frame)
   @written = proof_only(after(@written, line))
 }
 
-pub fn Draft.add_hold(edit self, take lock: Text) fails Problem {
+pub fn Draft.add_hold(edit self, take lock: Text) fails Refusal {
   spec line = Meaning.holds(old lock)
-  claim has_read(old self, line, self, if fails problem { problem } else { none })
+  claim has_read(old self, line, self, if fails refused { refused } else { none })
 
-  edit entry = @entry else fail :outside_thread
+  edit entry = @entry else fail Refusal { problem: :outside_thread }
   entry.holds.push(lock)
   @written = proof_only(after(@written, line))
 }
 
-pub fn Draft.set_wait(edit self, take lock: Text) fails Problem {
+pub fn Draft.set_wait(edit self, take lock: Text) fails Refusal {
   spec line = Meaning.waits(old lock)
-  claim has_read(old self, line, self, if fails problem { problem } else { none })
+  claim has_read(old self, line, self, if fails refused { refused } else { none })
 
-  edit entry = @entry else fail :outside_thread
-  if entry.waits_for is not none { fail :second_wait }
+  edit entry = @entry else fail Refusal { problem: :outside_thread }
+  if entry.waits_for is not none {
+    fail Refusal { problem: :second_wait, clashing_thread: @dump.threads.size }
+  }
+
   entry.waits_for = lock
   @written = proof_only(after(@written, line))
 }
 
-pub fn Draft.finish(take self, is_cut_short: Bool) -> Dump {
-  claim are_read_as(old @written, is_cut_short, result.threads, result.groups)
+// The latest thread isn't in the dump yet, so it's the one that's left if none of those matches.
+fn Draft.find_or_latest(self, matches: fn(Thread) -> Bool) -> Size {
+  @dump.threads.find_where(matches) else @dump.threads.size
+}
+
+// After a clash, the threads from the clashing one on are left out. They may have run together with
+// other threads or dumps, and their waits could make up a cycle that never existed.
+pub fn Draft.finish(take self, is_cut_short: Bool, clashing_thread: Size?) -> Dump {
+  proved require if clashing_thread is some(at) { is_cut_short and at < @written.size }
+  claim are_read_as(
+    trusted(old @written, clashing_thread),
+    is_cut_short,
+    result.threads,
+    result.groups,
+  )
 
   if @entry.take() is some(entry) { add_thread(edit @dump, entry, is_cut_off: is_cut_short) }
-  @dump
+  if clashing_thread is some(at) { @dump.cut_before(at) } else { @dump }
 }
 
 fn add_thread(edit dump: Dump, take entry: Entry, is_cut_off: Bool) {

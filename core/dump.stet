@@ -89,3 +89,28 @@ pub fn Dump.add(edit self, take entry: Entry) {
   Heading { id, state, name } = take heading
   @threads.push(Thread { id, state, name, is_main, holds, waits_for, group })
 }
+
+// Returns the dump as it would be if it had been cut short just before this thread.
+pub fn Dump.cut_before(self, stop: Size) -> Dump {
+  require stop <= @threads.size
+  claim result.threads.size == stop
+  claim every at, thread in result.threads {
+    thread == Thread { ..@threads[at], group: thread.group }
+      and result.stack_of(at) == Stack { ..@stack_of(at), is_cut_off: at == stop - 1 }
+  }
+
+  var cut = Dump()
+  for at, thread in @threads[..stop] {
+    invariant cut.threads.size == at
+
+    cut.add(Entry {
+      heading: Heading { id: thread.id, state: thread.state, name: thread.name },
+      is_main: thread.is_main,
+      holds: thread.holds,
+      waits_for: thread.waits_for,
+      stack: Stack { frames: @stack_of(at).frames, is_cut_off: at == stop - 1 },
+    })
+  }
+
+  cut
+}

@@ -1,14 +1,14 @@
 // Gathers whole lines into dumps, and reports each dump as it ends.
 
 import json { Json }
-import ./draft { Draft }
+import ./draft { Draft, Refusal }
 import ./history { History }
 import ./layout { Line, Problem }
 import ./meaning
 import ./report { Report }
 import ./stillness { Snapshot, are_stuck }
 import ./transcript { Outcome, Transcript }
-import ./written { are_read_as, threads_in }
+import ./written { are_read_as, threads_in, trusted }
 
 // Lines are numbered from 1 in each upload.
 pub data BadLine { number: Int, problem: Problem, message: Text }
@@ -16,14 +16,19 @@ pub data BadLine { number: Int, problem: Problem, message: Text }
 pub type Event = report(Report) | bad_line(BadLine)
 pub Event is Json
 
-// A report has its passage's threads, and no others.
+// A report has all of its passage's threads that can be trusted, and no others.
 pub spec fn is_event_for(outcome: Outcome, event: Event) -> Bool {
   opaque
   match outcome {
     :dump(passage, is_cut_short) => event is :report(found)
       and found.label == passage.label
       and found.is_cut_short == is_cut_short
-      and are_read_as(threads_in(passage.lines), is_cut_short, found.threads, found.groups)
+      and are_read_as(
+        trusted(threads_in(passage.lines), passage.clash),
+        is_cut_short,
+        found.threads,
+        found.groups,
+      )
     :bad_line(number, problem) => event is :bad_line(bad)
       and bad.number == number
       and bad.problem == problem
@@ -89,6 +94,10 @@ pub type LineReader {
 
 pub spec fn LineReader.seen(self) -> List<Snapshot> { @history.seen }
 
+spec fn LineReader.has_thread(self, at: Int) -> Bool {
+  @draft is some(open) and at < open.written.size
+}
+
 // Between these two states of a reader, it added just the right events to the list.
 pub spec fn has_added(was: LineReader, earlier: [Event], now: LineReader, events: [Event]) -> Bool {
   if not earlier.is_prefix_of(events) { return false }
@@ -110,7 +119,12 @@ pub fn LineReader.read(edit self, text: [u8], edit events: List<Event>) {
   claim has_added(old self, old events, self, events)
 
   @count_line()
-  @apply(layout.parse(text), edit events) catch problem { @refuse_line(problem, edit events) }
+  line = layout.parse(text) catch problem {
+    @refuse_line(Refusal { problem }, edit events)
+    return
+  }
+
+  @apply(line, edit events) catch refused { @refuse_line(refused, edit events) }
 }
 
 // The last line is whatever came after the upload's last line break.
@@ -126,7 +140,7 @@ pub fn LineReader.end_upload(edit self, last_line: [u8]) -> List<Event> {
     @read(last_line, edit events)
   } else if @draft is none {
     @count_line()
-    @refuse_line(:unfinished, edit events)
+    @refuse_line(Refusal { problem: :unfinished }, edit events)
   }
 
   @end_dump(is_cut_short: true, edit events)
@@ -145,10 +159,11 @@ pub fn LineReader.count_line(edit self) {
   @transcript = proof_only(Transcript { ..@transcript, line_count: @lines_read })
 }
 
-fn LineReader.apply(edit self, take line: Line, edit events: List<Event>) fails Problem {
+fn LineReader.apply(edit self, take line: Line, edit events: List<Event>) fails Refusal {
   spec said = meaning.of_line(old line)
   spec was = old @transcript
-  claim was.refusal(said) == if fails problem { problem } else { none }
+  claim was.refusal(said) == if fails refused { refused.problem } else { none }
+  claim if fails refused { refused.clashing_thread == was.clash(said) }
   claim @transcript == if succeeds { was.accepted(said) } else { was }
   claim has_added(old self, old events, self, events)
 
@@ -165,7 +180,7 @@ fn LineReader.apply(edit self, take line: Line, edit events: List<Event>) fails 
     :holds(lock) => @open_draft().add_hold(lock)
     :waits(lock) => @open_draft().set_wait(lock)
     :end => {
-      if @draft is none { fail :outside_dump }
+      if @draft is none { fail Refusal { problem: :outside_dump } }
       @end_dump(is_cut_short: false, edit events)
     }
   }
@@ -173,31 +188,39 @@ fn LineReader.apply(edit self, take line: Line, edit events: List<Event>) fails 
   @transcript = proof_only(was.accepted(said))
 }
 
-fn LineReader.open_draft(self) -> edit Draft fails Problem { @draft else fail :outside_dump }
+fn LineReader.open_draft(self) -> edit Draft fails Refusal {
+  @draft else fail Refusal { problem: :outside_dump }
+}
 
 // The bad line may have been the start of another thread or dump. Reading on could give a lock to
 // the wrong thread, or mix two dumps, so the dump is cut short here.
-fn LineReader.refuse_line(edit self, problem: Problem, edit events: List<Event>) {
-  claim @transcript == (old @transcript).refused(problem)
+fn LineReader.refuse_line(edit self, refused: Refusal, edit events: List<Event>) {
+  proved require if refused.clashing_thread is some(at) { @has_thread(at) }
+  claim @transcript == (old @transcript).refused(refused.problem, refused.clashing_thread)
   claim has_added(old self, old events, self, events)
 
   if @is_skipping { return }
 
-  @end_dump(is_cut_short: true, edit events)
+  @end_dump(is_cut_short: true, edit events, refused.clashing_thread)
+  problem = refused.problem
   events.push(:bad_line(BadLine { number: @lines_read, problem, message: problem.message }))
   @is_skipping = true
-  @transcript = proof_only((old @transcript).refused(problem))
+  @transcript = proof_only((old @transcript).refused(refused.problem, refused.clashing_thread))
 }
 
-fn LineReader.end_dump(edit self, is_cut_short: Bool, edit events: List<Event>) {
-  claim @transcript == (old @transcript).closed(is_cut_short)
+fn LineReader.end_dump(
+  edit self,
+  is_cut_short: Bool,
+  edit events: List<Event>,
+  clashing_thread: Size? = none,
+) {
+  proved require if clashing_thread is some(at) { is_cut_short and @has_thread(at) }
+  claim @transcript == (old @transcript).closed(is_cut_short, clashing_thread)
   claim has_added(old self, old events, self, events)
 
   draft = @draft.take() else return
   label = copy draft.label
-  events.push(
-    :report(report.analyze(label, is_cut_short, draft.finish(is_cut_short), edit @history))
-  )
-
-  @transcript = proof_only(@transcript.closed(is_cut_short))
+  dump = draft.finish(is_cut_short, clashing_thread)
+  events.push(:report(report.analyze(label, is_cut_short, dump, edit @history)))
+  @transcript = proof_only(@transcript.closed(is_cut_short, clashing_thread))
 }

@@ -7,8 +7,9 @@ import ./layout { Problem }
 import ./meaning { Meaning }
 import ./written
 
-// A dump's lines are those after its `dump` line, which has this number.
-pub spec data Passage { number: Int, label: Text, lines: List<Meaning> = [] }
+// A dump's lines are those after its `dump` line, which has this number. The bad line that stopped
+// them may clash with one of their threads.
+pub spec data Passage { number: Int, label: Text, lines: List<Meaning> = [], clash: Int? = none }
 
 // The reader has to give one event for each of these.
 pub spec type Outcome = dump(Passage, is_cut_short: Bool) | bad_line(number: Int, Problem)
@@ -47,13 +48,14 @@ pub spec fn of_lines(lines: [Meaning]) -> Transcript {
 
 pub spec fn Transcript.after(self, line: Meaning) -> Transcript {
   counted = Transcript { ..self, line_count: @line_count + 1 }
-  if @refusal(line) is some(problem) { counted.refused(problem) } else { counted.accepted(line) }
+  problem = @refusal(line) else return counted.accepted(line)
+  counted.refused(problem, @clash(line))
 }
 
 // The upload has ended with this line, which has no line break. Only `end` counts without one.
 pub spec fn Transcript.ended(self, last: Meaning) -> Transcript {
-  if last is :blank | :end { return @after(last).closed(is_cut_short: true) }
-  if @open is none { @after(:bad(:unfinished)) } else { @closed(is_cut_short: true) }
+  if last is :blank | :end { return @after(last).closed(is_cut_short: true, clash: none) }
+  if @open is none { @after(:bad(:unfinished)) } else { @closed(is_cut_short: true, clash: none) }
 }
 
 pub spec fn Transcript.refusal(self, line: Meaning) -> Problem? {
@@ -68,14 +70,18 @@ pub spec fn Transcript.refusal(self, line: Meaning) -> Problem? {
   }
 }
 
+pub spec fn Transcript.clash(self, line: Meaning) -> Int? {
+  written.clash(written.threads_in((try @open).lines), line)
+}
+
 pub spec fn Transcript.accepted(self, line: Meaning) -> Transcript {
   match line {
     :dump(label) => Transcript {
-      ..@closed(is_cut_short: true),
+      ..@closed(is_cut_short: true, clash: none),
       open: Passage { number: @line_count, label },
       is_skipping: false,
     }
-    :end => @closed(is_cut_short: false)
+    :end => @closed(is_cut_short: false, clash: none)
     else => if @open is some(passage) {
       Transcript { ..self, open: Passage { ..passage, lines: passage.lines + [line] } }
     } else {
@@ -84,10 +90,10 @@ pub spec fn Transcript.accepted(self, line: Meaning) -> Transcript {
   }
 }
 
-pub spec fn Transcript.refused(self, problem: Problem) -> Transcript {
+pub spec fn Transcript.refused(self, problem: Problem, clash: Int?) -> Transcript {
   if @is_skipping { return self }
 
-  cut = @closed(is_cut_short: true)
+  cut = @closed(is_cut_short: true, clash)
   Transcript {
     ..cut,
     outcomes: cut.outcomes + [:bad_line(@line_count, problem)],
@@ -95,20 +101,26 @@ pub spec fn Transcript.refused(self, problem: Problem) -> Transcript {
   }
 }
 
-pub spec fn Transcript.closed(self, is_cut_short: Bool) -> Transcript {
+pub spec fn Transcript.closed(self, is_cut_short: Bool, clash: Int?) -> Transcript {
   passage = @open else return self
-  Transcript { ..self, outcomes: @outcomes + [:dump(passage, is_cut_short)], open: none }
+  Transcript {
+    ..self,
+    outcomes: @outcomes + [:dump(Passage { ..passage, clash }, is_cut_short)],
+    open: none,
+  }
 }
 
-// Whatever the rules above do, two dumps are never mixed. A passage is one unbroken run of lines,
-// from its `dump` line to the first that can't belong to it, and it's whole only if that is `end`.
+// Whatever the rules above do, no passage spans a `dump` or an `end`. It's one unbroken run of
+// lines, from its `dump` line to the first that can't belong to it, and it's whole only if that is
+// `end`.
 pub spec fn is_one_dump(lines: [Meaning], passage: Passage, is_cut_short: Bool) -> Bool {
   stop = passage.number + passage.lines.size
   is_run(lines, passage)
     and if stop == lines.size {
-      is_cut_short
+      is_cut_short and passage.clash is none
     } else {
       is_cut_short == (lines[stop] is not :end)
+        and passage.clash == written.clash(written.threads_in(passage.lines), lines[stop])
         and (lines[stop] is :dump(_) | :end
           or written.refusal(written.threads_in(passage.lines), lines[stop]) is not none)
     }

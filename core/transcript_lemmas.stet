@@ -49,7 +49,7 @@ proof fn passages_are_runs(lines: [Meaning]) {
 }
 
 proof fn dumps_are_counted(lines: [Meaning]) {
-  spec now = of_lines(lines).closed(is_cut_short: true)
+  spec now = of_lines(lines).closed(is_cut_short: true, clash: none)
   claim now.outcomes.count(outcome => outcome is :dump(_, _))
     == lines.count(line => line is :dump(_))
 

@@ -50,6 +50,22 @@ pub spec fn refusal(threads: [Written], line: Meaning) -> Problem? {
   }
 }
 
+// The thread that already has what this line gives: its id, the mark of main, or a wait.
+pub spec fn clash(threads: [Written], line: Meaning) -> Int? {
+  match line {
+    :thread(id, _, _) => threads.find_where(thread => thread.id == id)
+    :main => threads.find_where(thread => thread.is_main)
+    :waits(_) if threads.last()?.waits_for is not none => threads.size - 1
+    else => none
+  }
+}
+
+// Text may have been lost anywhere between two lines that clash, so only the threads before the
+// first of them are known to belong together.
+pub spec fn trusted(threads: [Written], clashing: Int?) -> List<Written> {
+  if clashing is some(at) and 0 <= at < threads.size { threads[..at] } else { threads }
+}
+
 // Nothing is lost or added, except that the locks are sorted and each is listed once.
 pub spec fn is_read_as(written: Written, thread: Thread, stack: Stack) -> Bool {
   thread.id == written.id

@@ -109,15 +109,28 @@ test "half a stack isn't grouped with a whole one" {
 }
 
 test "a bad line cuts its dump short, and reading goes on at the next dump" {
-  (line, problem) = each(
-    ("thraed 2 idle", "unknown_keyword"),
-    ("thread 1 idle", "repeated_id"),
-    ("main", "second_main"),
-    ("waits b", "second_wait"),
+  (line, problem, kept) = each(
+    ("thraed 2 idle", "unknown_keyword", 1),
+    ("thread 1 idle", "repeated_id", 0),
+    ("main", "second_main", 0),
+    ("waits b", "second_wait", 0),
   )
 
   expect outline("dump a;thread 1 blocked;main;waits a;{line};junk;thread 3 idle;end;dump b;end;")
-    == ["a cut at 1", "line 5 {problem}", "b has 0"]
+    == ["a cut at {kept}", "line 5 {problem}", "b has 0"]
+}
+
+test "when two lines clash, the dump is cut just before the thread that has the first" {
+  earlier = "dump;thread 1 blocked;holds a;waits a;at f;thread 2 idle;at f;"
+  rest = each(
+    "thread 3 idle;at f;thread 4 idle;thread 3 idle;",
+    "thread 3 idle;main;thread 4 idle;main;",
+    "thread 3 blocked;waits b;holds a;waits c;",
+  )
+
+  [:report(report), :bad_line(_)] =
+    events_of((earlier + rest).replace(";", "\n")) else panic("no bad line")
+  expect report == reports_of(earlier.replace(";", "\n"))[0] and report.deadlocks == [[0]]
 }
 
 test "a line that's out of place is bad" {

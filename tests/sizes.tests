@@ -64,9 +64,10 @@ test "a deadlock is found through any of a thread's many locks" {
 
 test "an id that repeats is noticed, however late it first came" {
   threads = numbered(3000, id => "thread {id} idle")
-  upload = "dump;{threads};thread {each(0, 64, 2999)} idle;end;"
+  repeated = each(0, 64, 2999)
+  upload = "dump;{threads};thread {repeated} idle;end;"
   [:report(report), :bad_line(bad)] = events_of(upload.replace(";", "\n")) else panic("no bad line")
-  expect report.is_cut_short and report.threads.size == 3000
+  expect report.is_cut_short and report.threads.size == repeated
   expect bad.number == 3002 and bad.problem == :repeated_id
 }
 

@@ -7,7 +7,8 @@ type Event struct {
 }
 
 // A BadLine doesn't follow the layout. It cuts its dump short, and the lines
-// after it are skipped until the next dump begins.
+// after it are skipped until the next dump begins. If it repeats an id, main or
+// waits, the dump is cut before the thread that had the first one.
 type BadLine struct {
 	Number  int    `json:"number"`  // from 1 in each upload
 	Problem string `json:"problem"` // a code, such as "unknown_keyword"
