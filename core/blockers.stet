@@ -4,7 +4,7 @@ part blockers_lemmas
 
 import json { Json }
 import ./chains { Chains, End, after_waits, is_rising }
-import ./dump { Dump, Thread }
+import ./dump { Dump, Group, Thread }
 import ./locks { Wait, is_holder, links }
 
 pub type Cause =
@@ -24,22 +24,19 @@ pub data Blocker {
 pub Blocker is Json
 
 // The dump bears out the blocker's cause, its threads and its lock.
-pub spec fn is_real(dump: Dump, blocker: Blocker) -> Bool {
+pub spec fn is_real(threads: [Thread], groups: [Group], blocker: Blocker) -> Bool {
   match blocker.cause {
     :thread | :cut_off_thread => blocker.lock is none
       and blocker.threads is [last]
-      and last < dump.threads.size
-      and dump.threads[last].waits_for is none
-      and dump.groups[dump.threads[last].group].stack.is_cut_off
-        == (blocker.cause == :cut_off_thread)
+      and last < threads.size
+      and threads[last].waits_for is none
+      and groups[threads[last].group].stack.is_cut_off == (blocker.cause == :cut_off_thread)
     :deadlock => blocker.lock is none
-      and locks.is_deadlock(dump.threads, blocker.threads)
+      and locks.is_deadlock(threads, blocker.threads)
       and chains.has_no_repeats(blocker.threads)
     :unknown_owner | :several_owners => blocker.lock is some(lock)
-      and is_rising(blocker.threads, dump.threads.size)
-      and (every at in 0..dump.threads.size {
-        blocker.threads.has(at) == is_holder(dump.threads, at, lock)
-      })
+      and is_rising(blocker.threads, threads.size)
+      and (every at in 0..threads.size { blocker.threads.has(at) == is_holder(threads, at, lock) })
       and if blocker.cause == :unknown_owner {
         blocker.threads.size == 0
       } else {
@@ -70,22 +67,21 @@ pub spec fn is_held_up(threads: [Thread], thread: Int, blocker: Blocker) -> Bool
 }
 
 // The blocker is real, and it lists just the threads whose waits lead to it.
-pub spec fn is_blocker(dump: Dump, blocker: Blocker) -> Bool {
+pub spec fn is_blocker(threads: [Thread], groups: [Group], blocker: Blocker) -> Bool {
   opaque
-  is_real(dump, blocker)
+  is_real(threads, groups, blocker)
     and blocker.held_up.size > 0
-    and is_rising(blocker.held_up, dump.threads.size)
-    and every at in 0..dump.threads.size {
-      blocker.held_up.has(at) == is_held_up(dump.threads, at, blocker)
-    }
+    and is_rising(blocker.held_up, threads.size)
+    and every at in 0..threads.size { blocker.held_up.has(at) == is_held_up(threads, at, blocker) }
 }
 
 // Each waiting thread is held up by exactly one of the blockers.
-pub spec fn are_blockers(dump: Dump, blockers: [Blocker]) -> Bool {
-  (every blocker in blockers { is_blocker(dump, blocker) }) and every at in 0..dump.threads.size {
-    blockers.count(blocker => blocker.held_up.has(at))
-      == if is_waiting(dump.threads, at) { 1 } else { 0 }
-  }
+pub spec fn are_blockers(threads: [Thread], groups: [Group], blockers: [Blocker]) -> Bool {
+  (every blocker in blockers { is_blocker(threads, groups, blocker) })
+    and every at in 0..threads.size {
+      blockers.count(blocker => blocker.held_up.has(at))
+        == if is_waiting(threads, at) { 1 } else { 0 }
+    }
 }
 
 pub spec fn is_worst_first(blockers: [Blocker]) -> Bool {
@@ -112,7 +108,7 @@ type Root = thread(Size) | cycle(Size) | lock(first_waiter: Size)
 // The blocker that holds up the most threads comes first.
 pub fn find(dump: Dump, waits: [Wait], followed: Chains) -> List<Blocker> {
   proved require locks.are_waits(dump.threads, waits) and is_followed(dump.threads, followed)
-  claim are_blockers(dump, result) and is_worst_first(result)
+  claim are_blockers(dump.threads, dump.groups, result) and is_worst_first(result)
 
   holders = locks.find_holders(dump.threads)
   first_waiters = find_first_waiters(dump.threads)

@@ -38,7 +38,7 @@ spec fn stands_for(dump: Dump, followed: Chains, root: Root, blocker: Blocker) -
 
 spec fn describes(dump: Dump, followed: Chains, root: Root, blocker: Blocker) -> Bool {
   opaque
-  is_real(dump, blocker) and match root {
+  is_real(dump.threads, dump.groups, blocker) and match root {
     :thread(last) => blocker.cause is :thread | :cut_off_thread and blocker.threads[0] == last
     :cycle(at) => blocker.cause == :deadlock
       and at < followed.cycles.size
@@ -69,9 +69,9 @@ spec fn are_gathered(dump: Dump, followed: Chains, limit: Int, found: Map<Root, 
 proof fn roots_are_blockers(dump: Dump, followed: Chains, found: Map<Root, Blocker>) {
   require is_followed(dump.threads, followed),
     are_gathered(dump, followed, dump.threads.size, found)
-  claim are_blockers(dump, found.values())
+  claim are_blockers(dump.threads, dump.groups, found.values())
 
-  prove every root, blocker in found { is_blocker(dump, blocker) } by {
+  prove every root, blocker in found { is_blocker(dump.threads, dump.groups, blocker) } by {
     prove every at in 0..dump.threads.size {
       is_held_up(dump.threads, at, blocker)
         == (is_waiting(dump.threads, at) and root_for(dump, followed, at) == root)
@@ -124,10 +124,10 @@ proof fn is_at_root(dump: Dump, followed: Chains, root: Root, blocker: Blocker, 
 }
 
 pub proof fn nobody_else_is_blamed(dump: Dump, blocker: Blocker) {
-  require is_blocker(dump, blocker)
+  require is_blocker(dump.threads, dump.groups, blocker)
   claim blames_only_holders(dump.threads, blocker)
 
-  unfold is_blocker(dump, blocker)
+  unfold is_blocker(dump.threads, dump.groups, blocker)
   prove is_held_up(dump.threads, blocker.held_up[0], blocker)
   prove every i, blamed in blocker.threads { is_waited_for(dump.threads, blocker, blamed) } by {
     if blocker.cause == :deadlock {
@@ -158,14 +158,16 @@ spec fn is_waited_for(threads: [Thread], blocker: Blocker, blamed: Int) -> Bool 
 }
 
 proof fn is_listed(dump: Dump, blocker: Blocker, thread: Int, steps: Size) {
-  require is_blocker(dump, blocker), is_waiting(dump.threads, thread)
+  require is_blocker(dump.threads, dump.groups, blocker), is_waiting(dump.threads, thread)
   require is_at(dump.threads, after_waits(links(dump.threads), thread, steps), blocker)
   claim blocker.held_up.has(thread)
 }
 
 // The last wait on the way to a blocker is for a lock that the blamed thread holds.
 proof fn last_wait_is_for(dump: Dump, blocker: Blocker, blamed: Size, thread: Int, steps: Size) {
-  require is_blocker(dump, blocker), blocker.cause != :deadlock, blocker.threads.has(blamed)
+  require is_blocker(dump.threads, dump.groups, blocker),
+    blocker.cause != :deadlock,
+    blocker.threads.has(blamed)
   require is_waiting(dump.threads, thread)
   require is_at(dump.threads, after_waits(links(dump.threads), thread, steps), blocker)
   claim is_waited_for(dump.threads, blocker, blamed)

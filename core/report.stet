@@ -59,32 +59,47 @@ spec fn is_main_chain(threads: [Thread], chain: [Size]) -> Bool {
     }
 }
 
+// No deadlock is missed, and the blockers and the main thread's chains are exact. This isn't among
+// Report's own claims, since a Json type's have to be able to run. The Reader claims it of every
+// report that it returns.
+pub spec fn follows_every_wait(report: Report) -> Bool {
+  opaque
+  misses_no_deadlock(report.threads, report.deadlocks)
+    and blockers.are_blockers(report.threads, report.groups, report.blockers)
+    and blockers.is_worst_first(report.blockers)
+    and (every blocker in report.blockers { blockers.blames_only_holders(report.threads, blocker) })
+    and if report.main is some(main) {
+      is_main_thread(report.threads, report.blockers, main)
+    } else {
+      report.threads.all(thread => not thread.is_main)
+    }
+}
+
+spec fn misses_no_deadlock(threads: [Thread], deadlocks: [List<Size>]) -> Bool {
+  every cycle: List<Size> {
+    not locks.is_deadlock(threads, cycle) or any found in deadlocks {
+      every thread in cycle { found.has(thread) }
+    }
+  }
+}
+
+spec fn is_main_thread(threads: [Thread], found: [Blocker], main: MainThread) -> Bool {
+  is_main_chain(threads, main.chain)
+    and main.thread == main.chain[0]
+    and main_thread.are_behind(locks.links(threads), main.thread, main.waiting_behind)
+    and if main.blocker is some(at) {
+      blockers.is_waiting(threads, main.thread)
+        and at < found.size
+        and found[at].held_up.has(main.thread)
+    } else {
+      not blockers.is_waiting(threads, main.thread)
+    }
+}
+
 pub fn analyze(label: Str, is_cut_short: Bool, dump: Dump, edit past: History) -> Report {
   claim result.label == label and result.is_cut_short == is_cut_short
   claim result.threads == dump.threads and result.groups == dump.groups
-  claim every cycle: List<Size> {
-    if locks.is_deadlock(dump.threads, cycle) {
-      any found in result.deadlocks {
-        every thread in cycle { found.has(thread) }
-      }
-    }
-  }
-
-  claim blockers.are_blockers(dump, result.blockers) and blockers.is_worst_first(result.blockers)
-  claim every blocker in result.blockers { blockers.blames_only_holders(dump.threads, blocker) }
-  claim (result.main is none) == dump.threads.all(thread => not thread.is_main)
-  claim if result.main is some(main) {
-    is_main_chain(dump.threads, main.chain)
-      and main.thread == main.chain[0]
-      and main_thread.are_behind(locks.links(dump.threads), main.thread, main.waiting_behind)
-      and (main.blocker is not none) == blockers.is_waiting(dump.threads, main.thread)
-      and if main.blocker is some(at) {
-        at < result.blockers.size and result.blockers[at].held_up.has(main.thread)
-      } else {
-        true
-      }
-  }
-
+  claim follows_every_wait(result)
   claim every stuck in result.stuck { has_not_moved(old past.previous, dump, stuck.thread) }
   claim are_stuck(old past.seen, snapshot_of(dump), result.stuck)
   claim identical(past.previous, dump) and past.seen == old past.seen + [snapshot_of(dump)]
