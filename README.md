@@ -140,6 +140,6 @@ It is also proved that reading always finishes and never panics, short of 2^63 l
 
 - They rest on Stet's standard library, and on the rules as they are written out in [core/meaning.stet](core/meaning.stet), [written.stet](core/written.stet), [transcript.stet](core/transcript.stet), [stillness.stet](core/stillness.stet) and beside the code. Tests check those against examples, and against a slow model on generated uploads that are cut at any byte.
 - A dump is what the text says it is. If text is lost from the middle of an upload, and no bad line shows it, two dumps or two threads are read as one, and may show a deadlock that never existed. It is only tested that when one loss does cause a bad line, nothing false is reported.
-- They say nothing of how much time or memory a call takes. Memory is checked as the library runs. If it runs out, Go gets an error and that Reader is closed.
+- They say nothing of how much time or memory a call takes. Tests check that time and output stay in proportion to uploads of many shapes. Memory is checked as the library runs. If it runs out, Go gets an error and that Reader is closed.
 
 **Only tested:** the order of groups, and of blockers that hold up equally many; the JSON and Go code that carry events to a caller, including concurrent callers and the memory limit; and `triage`. The order of deadlocks, and which thread of a cycle comes first, are checked only by examples.
