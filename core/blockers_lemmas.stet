@@ -117,9 +117,6 @@ proof fn is_at_root(dump: Dump, followed: Chains, root: Root, blocker: Blocker, 
     if links(dump.threads)[thread] is some(owner) {
       prove locks.waits_on(dump.threads, thread, owner)
     }
-
-    prove links(dump.threads)[thread] is none
-    prove followed.places[thread].end is :thread(last) and last == thread
   }
 }
 
