@@ -113,6 +113,15 @@ A state is `running`, `blocked` (on a lock, a disk or the network) or `idle` (as
 | `Main` | The chain that the main thread waits behind, and the threads that wait behind it. |
 | `Stuck` | The threads whose id, name, state, stack and locks are the same as in the previous dump. One that is idle or has no frames is left out, unless it waits for a lock or holds one that is waited for. |
 
+## Limits
+
+- **"Behind the main thread" means both directions:** the waits that hold it up, and the threads that queue up after it.
+- **No chain goes through a lock with several holders,** since a dump doesn't say whether a waiter needs all of them to let go, or any one. So a real deadlock on a read lock shows only as a blocker, as when two readers both wait to write. And a cut dump may report a cycle through a lock whose second holder was cut off.
+- **Stuck means unchanged in two dumps in a row.** The time between them plays no part, so the same dump pushed twice makes every working thread appear stuck.
+- **The previous dump is the last one that was reported.** A dump whose `dump` line is damaged is skipped, so a thread that moved in it and came back appears stuck.
+- **A clash drops the threads in doubt,** even if they were really from one dump and deadlocked.
+- **`end` has no label or count, so lost text may go unnoticed.** If an app is killed in the middle of a line and then appends its next dump, and nothing clashes, the two are read as one and may show a false deadlock. An app that restarts should begin a new upload.
+
 ## What's proved, and what's tested
 
 The proofs cover the Stet library, from the bytes that it is given to the events that it returns, at any size.
