@@ -19,9 +19,18 @@ pub data Blocker {
   threads: List<Size>,       // These are to blame. There are none if the owner is unknown.
   lock: Text? = none,        // This is set if the lock's owner is unknown, or it has several.
   held_up: List<Size> = [],  // A deadlock holds up its own threads too.
+
+  // The rest come from comparing reports. The defaults are those of a Reader's first report.
+  continues: Size? = none,  // This is a position in the previous report's blockers.
+  dumps: Int = 1,           // This many reports in a row have had it, counting this one.
 }
 
 pub Blocker is Json
+
+// Returns the thread to blame, if the blocker is one thread.
+pub fn Blocker.lone_thread(self) -> Size? {
+  if @cause is :thread | :cut_off_thread { @threads.first() } else { none }
+}
 
 // The dump bears out the blocker's cause, its threads and its lock.
 pub spec fn is_real(threads: [Thread], groups: [Group], blocker: Blocker) -> Bool {

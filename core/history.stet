@@ -1,17 +1,24 @@
-// Compares each dump with the previous one, to find the threads that appear stuck.
+// Compares each dump with the previous one, to find the threads that appear stuck and to follow the
+// blockers.
 
 import json { Json }
+import ./blockers { Blocker }
 import ./dump { Dump, Thread }
 import ./locks { Wait }
 import ./stillness { Snapshot, are_stuck, are_stuck_below, run_length }
+import ./trends { Trail }
 
 // The thread has been unchanged for this many dumps in a row, counting the latest.
 pub data Stuck { thread: Size, dumps: Int }
 pub Stuck is Json
 
+// What a dump shows beside the earlier ones.
+pub data Comparison { stuck: List<Stuck>, blockers: List<Blocker> }
+
 pub type History {
   pub readonly previous: Dump = Dump(),
   dumps_unchanged: List<Int> = [],  // This has a count for each thread of the previous dump.
+  trail: Trail = Trail(),
   pub readonly seen: ProofOnly<List<Snapshot>> = proof_only([]),  // This has every dump so far.
 }
   claim @dumps_unchanged.size == @previous.threads.size
@@ -49,13 +56,13 @@ pub spec fn has_not_moved(earlier: Dump, later: Dump, thread: Size) -> Bool {
   }
 }
 
-// Returns the threads of this dump that appear stuck, and keeps it to compare with the next.
-pub fn History.advance(edit self, take dump: Dump, waits: [Wait]) -> List<Stuck> {
+// Compares this dump and its blockers with the previous, and keeps them to compare with the next.
+pub fn History.advance(edit self, take dump: Dump, waits: [Wait], found: [Blocker]) -> Comparison {
   spec earlier_dumps = old @seen
   spec latest = snapshot_of(old dump)
   proved require locks.are_waits(dump.threads, waits)
-  claim are_stuck(earlier_dumps, latest, result) and @seen == earlier_dumps + [latest]
-  claim every stuck in result { has_not_moved(old @previous, old dump, stuck.thread) }
+  claim are_stuck(earlier_dumps, latest, result.stuck) and @seen == earlier_dumps + [latest]
+  claim every stuck in result.stuck { has_not_moved(old @previous, old dump, stuck.thread) }
   claim identical(@previous, old dump)
 
   earlier_by_id = positions_by_id(@previous)
@@ -86,8 +93,15 @@ pub fn History.advance(edit self, take dump: Dump, waits: [Wait]) -> List<Stuck>
     dumps_unchanged.push(dumps)
   }
 
-  self = History { previous: dump, dumps_unchanged, seen: proof_only(earlier_dumps + [latest]) }
-  stuck
+  trail = @trail.follow(@previous, dump, waits, found)
+  self = History {
+    previous: dump,
+    dumps_unchanged,
+    trail,
+    seen: proof_only(earlier_dumps + [latest]),
+  }
+
+  Comparison { stuck, blockers: @trail.blockers }
 }
 
 // This is public so that the Reader's claims can name the one panic that it allows here.

@@ -70,6 +70,16 @@ fn owner_among(holders: [Size]) -> Owner {
   }
 }
 
+// Returns the owner of each lock that is waited for, where it's known.
+pub fn known_owners(waits: [Wait]) -> Map<Text, Size> {
+  var owners = Map<Text, Size>()
+  for wait in waits {
+    if wait.owner is :known(holder) { owners[wait.lock] = holder.thread }
+  }
+
+  owners
+}
+
 spec fn is_listed(holders: Map<Text, List<Size>>, at: Int, lock: Str) -> Bool {
   holders.get(lock) is some(found) and found.has(at)
 }

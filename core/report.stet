@@ -123,6 +123,7 @@ pub fn analyze(label: Str, is_cut_short: Bool, dump: Dump, edit past: History) -
   }
 
   main = main_thread.find(dump.threads, next, found_blockers)
+  compared = past.advance(dump, waits, found_blockers)
   Report {
     label,
     is_cut_short,
@@ -130,8 +131,8 @@ pub fn analyze(label: Str, is_cut_short: Bool, dump: Dump, edit past: History) -
     groups: dump.groups,
     waits,
     deadlocks: followed.cycles,
-    blockers: found_blockers,
+    blockers: compared.blockers,
     main,
-    stuck: past.advance(dump, waits),
+    stuck: compared.stuck,
   }
 }

@@ -16,3 +16,15 @@ pub fn reports_of(upload: Str) -> List<Report> {
 
 // The report on one whole dump, which has these lines. A semicolon stands for a line break.
 pub fn report_of(lines: Str) -> Report { reports_of("dump;{lines};end;".replace(";", "\n"))[0] }
+
+// Gives one Reader an upload for each dump. A dump with no `end` is cut short.
+pub fn reports_on(dumps: [Text]) -> List<Report> {
+  var reader = Reader(), reports = List<Report>()
+  for dump in dumps {
+    events = reader.push("dump;{dump};".replace(";", "\n")) + reader.end_upload()
+    [:report(report)] = events else panic("each upload has one good dump")
+    reports.push(report)
+  }
+
+  reports
+}

@@ -43,6 +43,11 @@ func expectEqual[T any](t *testing.T, got, want T) {
 	}
 }
 
+// firstSeen is a blocker of a Reader's first report.
+func firstSeen(cause Cause, threads []int, lock string, heldUp []int) Blocker {
+	return Blocker{Cause: cause, Threads: threads, Lock: lock, HeldUp: heldUp, Dumps: 1}
+}
+
 func TestThreadsGroupsAndBadLines(t *testing.T) {
 	events := upload(t, open(t, Options{}),
 		`dump café;thread 1 blocked "ui";main;at f;holds a;waits b;thread 2 idle;at f;junk;`)
@@ -101,7 +106,7 @@ func TestEveryLineOfALargeDumpReachesGo(t *testing.T) {
 	expectEqual(t, report.Threads, threads)
 	expectEqual(t, report.Groups, groups)
 	expectEqual(t, report.Deadlocks, [][]int{everyone})
-	expectEqual(t, report.Blockers, []Blocker{{CauseDeadlock, everyone, "", everyone}})
+	expectEqual(t, report.Blockers, []Blocker{firstSeen(CauseDeadlock, everyone, "", everyone)})
 	expectEqual(t, report.Main, &MainThread{0, everyone, &first, everyone[1:]})
 }
 
@@ -144,11 +149,11 @@ func TestBlockers(t *testing.T) {
 		"thread 1 blocked;waits s;thread 2 blocked;waits x;thread 3 blocked;waits b;"+
 		"thread 4 blocked;waits c;thread 5 running;holds b;holds s;thread 6 running;holds c;")
 	expectEqual(t, events[0].Report.Blockers, []Blocker{
-		{CauseDeadlock, []int{0}, "", []int{0}},
-		{CauseSeveralOwners, []int{0, 5}, "s", []int{1}},
-		{CauseUnknownOwner, []int{}, "x", []int{2}},
-		{CauseThread, []int{5}, "", []int{3}},
-		{CauseCutOffThread, []int{6}, "", []int{4}},
+		firstSeen(CauseDeadlock, []int{0}, "", []int{0}),
+		firstSeen(CauseSeveralOwners, []int{0, 5}, "s", []int{1}),
+		firstSeen(CauseUnknownOwner, []int{}, "x", []int{2}),
+		firstSeen(CauseThread, []int{5}, "", []int{3}),
+		firstSeen(CauseCutOffThread, []int{6}, "", []int{4}),
 	})
 }
 
@@ -165,6 +170,17 @@ func TestStuckAcrossUploads(t *testing.T) {
 	const dump = "dump;thread 0 idle;at poll;thread 1 running;at spin;end;"
 	expectEqual(t, upload(t, reader, dump)[0].Report.Stuck, []Stuck{})
 	expectEqual(t, upload(t, reader, dump)[0].Report.Stuck, []Stuck{{1, 2}})
+}
+
+func TestBlockersAreFollowedAcrossUploads(t *testing.T) {
+	reader := open(t, Options{})
+	const dump = "dump;thread 1 blocked;waits pool;thread 3 running;holds pool;at get;at run;end;"
+	zero := 0
+	want := firstSeen(CauseThread, []int{1}, "", []int{0})
+	expectEqual(t, upload(t, reader, dump)[0].Report.Blockers, []Blocker{want})
+
+	want.Continues, want.Dumps = &zero, 2
+	expectEqual(t, upload(t, reader, dump)[0].Report.Blockers, []Blocker{want})
 }
 
 func TestClosedReader(t *testing.T) {

@@ -99,6 +99,13 @@ type Blocker struct {
 	Threads []int  `json:"threads"`        // those to blame, and none for CauseUnknownOwner
 	Lock    string `json:"lock,omitempty"` // set for CauseUnknownOwner and CauseSeveralOwners
 	HeldUp  []int  `json:"held_up"`        // a deadlock holds up its own threads too
+
+	// Continues is an index into the Blockers of the Reader's previous report,
+	// or nil if this blocker wasn't there.
+	Continues *int `json:"continues,omitempty"`
+
+	// Dumps is how many reports in a row have had it, counting this one.
+	Dumps int `json:"dumps"`
 }
 
 // Cause says why a chain of waits ends.

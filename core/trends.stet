@@ -1,0 +1,72 @@
+// Follows each blocker from one report to the next.
+
+import ./blockers { Blocker }
+import ./dump { Dump, Thread }
+import ./history { one_more }
+import ./locks { Wait }
+
+// What has to be kept of one report, besides its dump, to follow its blockers into the next.
+pub type Trail {
+  pub readonly blockers: List<Blocker> = [],
+  owners: Map<Text, Size> = Map(),  // This has each waited-for lock whose owner is known.
+}
+
+pub fn Trail.new() -> Trail { Trail {} }
+
+// Returns the trail of the next dump, with the blockers that were found in it.
+pub fn Trail.follow(self, previous: Dump, dump: Dump, waits: [Wait], found: [Blocker]) -> Trail {
+  positions = positions_by_identity(previous, @blockers)
+  owners = locks.known_owners(waits)
+
+  var followed = List<Blocker>()
+  for blocker in found {
+    continues = @find_continued(positions, dump, owners, blocker)
+    dumps = if continues is some(at) { one_more(@blockers[at].dumps) } else { 1 }
+    followed.push(Blocker { ..blocker, continues, dumps })
+  }
+
+  Trail { blockers: followed, owners }
+}
+
+// A blocker can only continue one with the same identity.
+type Identity =
+  | thread(id: Text)
+  | deadlock(waits: List<(Text, Text)>)  // These are sorted, since a cycle may begin anywhere.
+  | unknown_owner(lock: Text?)
+  | several_owners(lock: Text?)
+
+fn identity_of(dump: Dump, blocker: Blocker) -> Identity {
+  match blocker.cause {
+    :thread | :cut_off_thread => :thread(dump.threads[blocker.threads[0]].id)
+    :deadlock => :deadlock(blocker.threads.filter_map(at => id_and_wait(dump.threads[at])).sorted())
+    :unknown_owner => :unknown_owner(blocker.lock)
+    :several_owners => :several_owners(blocker.lock)
+  }
+}
+
+fn id_and_wait(thread: Thread) -> (Text, Text)? { (thread.id, try thread.waits_for) }
+
+fn positions_by_identity(dump: Dump, found: [Blocker]) -> Map<Identity, Size> {
+  var positions = Map<Identity, Size>()
+  for at, blocker in found { positions[identity_of(dump, blocker)] = at }
+  positions
+}
+
+fn Trail.find_continued(
+  self,
+  positions: Map<Identity, Size>,
+  dump: Dump,
+  owners: Map<Text, Size>,
+  blocker: Blocker,
+) -> Size? {
+  at = try positions.get(identity_of(dump, blocker))
+  thread = blocker.lone_thread() else return at
+  was = try @blockers[at].lone_thread()
+  if @earlier_owners(dump.threads[thread], owners).has(was) { at } else { none }
+}
+
+// Returns who owned each of this thread's locks before, for those that both dumps wait for and know
+// the owner of. They are positions in the previous dump, since an id may be of any length.
+fn Trail.earlier_owners(self, thread: Thread, owners: Map<Text, Size>) -> List<Size> {
+  thread.holds.filter_map(lock => if owners.has(lock) { @owners.get(lock) } else { none })
+}

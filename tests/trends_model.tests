@@ -1,0 +1,151 @@
+// Checks how blockers are followed against a slow model of README.md's rules. The model reads only
+// the parts of each report that model.tests checks.
+
+import threaddump { Blocker, Report, Stack, Thread }
+import ./helpers { reports_on }
+
+// A blocker with its report, so that its threads can be looked up.
+data Sighting { report: Report, blocker: Blocker }
+
+fn sightings(report: Report) -> List<Sighting> {
+  report.blockers.map(blocker => Sighting { report, blocker })
+}
+
+fn Sighting.blamed(self) -> List<Thread> { @blocker.threads.map(at => copy @report.threads[at]) }
+
+fn Sighting.is_one_thread(self) -> Bool { @blocker.cause is :thread | :cut_off_thread }
+
+// The id of the lock's owner, if it's waited for and its owner is known.
+fn owner_of(report: Report, lock: Str) -> Text? {
+  wait = try report.waits.first_where(each => each.lock == lock)
+  if wait.owner is :known(holder) { report.threads[holder.thread].id } else { none }
+}
+
+fn Sighting.continues(self, was: Sighting) -> Bool {
+  if @is_one_thread() and was.is_one_thread() {
+    id = copy @blamed()[0].id
+    return was.blamed()[0].id == id and @report.waits.any(wait => {
+      owner_of(@report, wait.lock) == id and owner_of(was.report, wait.lock) == id
+    })
+  }
+
+  if @blocker.cause != was.blocker.cause { return false }
+  if @blocker.cause != :deadlock { return @blocker.lock == was.blocker.lock }
+
+  Map.of(@blamed(), thread => (copy thread.id, copy thread.waits_for))
+    == Map.of(was.blamed(), thread => (copy thread.id, copy thread.waits_for))
+}
+
+// The blocker in each of its reports in a row, with the latest first.
+fn run_of(earlier: [Report], now: Sighting) -> List<Sighting> {
+  var run: List<Sighting> = [now]
+  for report in reverse earlier {
+    matches = sightings(report).filter(was => run[run.size - 1].continues(was))
+    expect matches.size <= 1
+    if matches.is_empty() { break }
+    run.push(matches[0])
+  }
+
+  run
+}
+
+fn expect_followed(reports: [Report]) {
+  for at, report in reports {
+    earlier = reports[..at]
+    before = earlier.last_items(1).flat_map(previous => sightings(previous))
+    for now in sightings(report) {
+      run = run_of(earlier, now)
+      expect now.blocker.continues == before.find_where(was => now.continues(was))
+      expect now.blocker.dumps == run.size
+    }
+  }
+}
+
+// With so few names, a small change often makes, ends or hands over a blocker.
+type Name = a | b | c | d
+
+data Sample {
+  id: Name,
+  is_named: Bool = false,
+  is_idle: Bool = false,
+  frames: [Bool?; 3] = [true, true, true],
+  holds: [Name?; 2] = [none, none],
+  waits_for: Name? = none,
+}
+
+fn lines_of(samples: [Sample]) -> List<Text> {
+  var lines = List<Text>(), ids = Set<Name>()
+  for sample in samples {
+    if ids.has(sample.id) { continue }
+    ids.add(sample.id)
+    state = if sample.is_idle { "idle" } else { "running" }
+    lines.push("thread {sample.id.name} {state} {sample.is_named}")
+    for lock in sample.holds.filter_map(each => each) { lines.push("holds {lock.name}") }
+    if sample.waits_for is some(lock) { lines.push("waits {lock.name}") }
+    for frame in sample.frames.filter_map(each => each) { lines.push("at {frame}") }
+  }
+
+  lines
+}
+
+type Change =
+  | nothing
+  | rename
+  | toggle_state
+  | frames([Bool?; 3])
+  | holds([Name?; 2])
+  | waits_for(Name?)
+  | swap_ids(Name)
+  | swap_places(Name)
+  | replace(Sample)
+
+// Changes the thread in one place, and then takes a dump, which may be cut after some lines.
+data Step { place: Name, change: Change, cut: (Bool, u8)? }
+
+fn apply(edit samples: List<Sample>, at: Size, change: Change) {
+  match change {
+    :nothing => {}
+    :rename => samples[at].is_named = not samples[at].is_named
+    :toggle_state => samples[at].is_idle = not samples[at].is_idle
+    :frames(frames) => samples[at].frames = frames
+    :holds(holds) => samples[at].holds = holds
+    :waits_for(lock) => samples[at].waits_for = lock
+    :swap_ids(other) => {
+      id = samples[at].id
+      samples[at].id = replace(edit samples[Int(other)].id, id)
+    }
+    :swap_places(other) => samples.swap(at, Int(other))
+    :replace(sample) => samples[at] = sample
+  }
+}
+
+test "blockers agree with the model as a process changes" (waits: [Name?; 4], steps: [Step; 10]) {
+  var dumps = List<Text>()
+  var samples = Name.all.map(id => Sample { id, holds: [id, none], waits_for: waits[Int(id)] })
+  for step in steps {
+    apply(edit samples, Int(step.place), step.change)
+    var lines = lines_of(samples) + ["end"]
+    if step.cut is some((true, size)) { lines.truncate(Int(size) % lines.size) }
+    dumps.push(lines.join(";"))
+  }
+
+  expect_followed(reports_on(dumps))
+}
+
+// Each of three threads holds a lock and may wait, and the second dump lists them in reverse.
+test "blockers agree with the model for every two ways that three threads can wait" {
+  choices: List<Name?> = [none, :a, :b, :c, :d]
+  shift = each(0, 1)  // With 1, every lock changes hands.
+  for code in 0..choices.size.pow(6) {
+    samples = List.filled_by(6, at => Sample {
+      id: Name.all[at % 3],
+      holds: [Name.all[(at + at / 3 * shift) % 3], none],
+      waits_for: choices[code / choices.size.pow(at) % choices.size],
+    })
+
+    expect_followed(reports_on([
+      "{lines_of(samples[..3]).join(";")};end",
+      "{lines_of(samples[3..].reversed()).join(";")};end",
+    ]))
+  }
+}
