@@ -14,6 +14,15 @@ pub type Cause =
   | unknown_owner
   | several_owners
 
+// A blocker has the first of these that fits.
+pub type Trend =
+  | frozen       // It continues, and blames at least one thread, and all that it blames are stuck.
+  | busy         // It continues, and a thread that it blames has changed.
+  | lasting      // It continues.
+  | handed_over  // It's one thread, which has a waited-for lock that another had before.
+  | new          // This dump and the previous are both whole.
+  | unsure
+
 pub data Blocker {
   cause: Cause,
   threads: List<Size>,       // These are to blame. There are none if the owner is unknown.
@@ -23,6 +32,7 @@ pub data Blocker {
   // The rest come from comparing reports. The defaults are those of a Reader's first report.
   continues: Size? = none,  // This is a position in the previous report's blockers.
   dumps: Int = 1,           // This many reports in a row have had it, counting this one.
+  trend: Trend = :unsure,
 }
 
 pub Blocker is Json

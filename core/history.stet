@@ -6,7 +6,7 @@ import ./blockers { Blocker }
 import ./dump { Dump, Thread }
 import ./locks { Wait }
 import ./stillness { Snapshot, are_stuck, are_stuck_below, run_length }
-import ./trends { Trail }
+import ./trends { Movement, Trail }
 
 // The thread has been unchanged for this many dumps in a row, counting the latest.
 pub data Stuck { thread: Size, dumps: Int }
@@ -57,7 +57,13 @@ pub spec fn has_not_moved(earlier: Dump, later: Dump, thread: Size) -> Bool {
 }
 
 // Compares this dump and its blockers with the previous, and keeps them to compare with the next.
-pub fn History.advance(edit self, take dump: Dump, waits: [Wait], found: [Blocker]) -> Comparison {
+pub fn History.advance(
+  edit self,
+  take dump: Dump,
+  is_cut_short: Bool,
+  waits: [Wait],
+  found: [Blocker],
+) -> Comparison {
   spec earlier_dumps = old @seen
   spec latest = snapshot_of(old dump)
   proved require locks.are_waits(dump.threads, waits)
@@ -72,7 +78,7 @@ pub fn History.advance(edit self, take dump: Dump, waits: [Wait], found: [Blocke
     wanted_locks.has(lock) == dump.threads.any(other => other.waits_for == lock)
   }
 
-  var stuck = List<Stuck>(), dumps_unchanged = List<Int>()
+  var stuck = List<Stuck>(), dumps_unchanged = List<Int>(), movements = List<Movement>()
   for at, thread in dump.threads {
     invariant are_stuck_below(at, earlier_dumps, latest, stuck)
     invariant dumps_unchanged.size == at and every done in 0..at {
@@ -80,20 +86,24 @@ pub fn History.advance(edit self, take dump: Dump, waits: [Wait], found: [Blocke
     }
 
     prove @previous.threads.find_where(each => each.id == thread.id) == earlier_by_id.get(thread.id)
-    var dumps = 1
-    if earlier_by_id.get(thread.id) is some(earlier)
-        and is_unchanged(@previous, earlier, dump, at) {
-      dumps = one_more(@dumps_unchanged[earlier])
-      if should_be_moving(thread, dump.stack_of(at).frames, wanted_locks) {
-        stuck.push(Stuck { thread: at, dumps })
+    var dumps = 1, is_stuck = false, has_changed = false
+    earlier = earlier_by_id.get(thread.id)
+    if earlier is some(was) {
+      if is_unchanged(@previous, was, dump, at) {
+        dumps = one_more(@dumps_unchanged[was])
+        is_stuck = should_be_moving(thread, dump.stack_of(at).frames, wanted_locks)
+      } else {
+        has_changed = not @previous.stack_of(was).is_cut_off and not dump.stack_of(at).is_cut_off
       }
     }
 
     prove dumps == run_length(earlier_dumps, latest, thread)
     dumps_unchanged.push(dumps)
+    movements.push(Movement { earlier, is_stuck, has_changed })
+    if is_stuck { stuck.push(Stuck { thread: at, dumps }) }
   }
 
-  trail = @trail.follow(@previous, dump, waits, found)
+  trail = @trail.follow(@previous, dump, is_cut_short, waits, movements, found)
   self = History {
     previous: dump,
     dumps_unchanged,

@@ -123,7 +123,7 @@ pub fn analyze(label: Str, is_cut_short: Bool, dump: Dump, edit past: History) -
   }
 
   main = main_thread.find(dump.threads, next, found_blockers)
-  compared = past.advance(dump, waits, found_blockers)
+  compared = past.advance(dump, is_cut_short, waits, found_blockers)
   Report {
     label,
     is_cut_short,

@@ -1,20 +1,34 @@
 // Follows each blocker from one report to the next.
 
-import ./blockers { Blocker }
+import ./blockers { Blocker, Trend }
 import ./dump { Dump, Thread }
 import ./history { one_more }
 import ./locks { Wait }
 
+// How a thread compares with the one that had its id in the previous dump. It has only changed if
+// both dumps show it whole.
+pub data Movement { earlier: Size?, is_stuck: Bool, has_changed: Bool }
+
 // What has to be kept of one report, besides its dump, to follow its blockers into the next.
 pub type Trail {
+  is_whole: Bool = false,  // This is false too before the first report.
   pub readonly blockers: List<Blocker> = [],
   owners: Map<Text, Size> = Map(),  // This has each waited-for lock whose owner is known.
 }
 
 pub fn Trail.new() -> Trail { Trail {} }
 
-// Returns the trail of the next dump, with the blockers that were found in it.
-pub fn Trail.follow(self, previous: Dump, dump: Dump, waits: [Wait], found: [Blocker]) -> Trail {
+// Returns the trail of the next dump, with the blockers that were found in it. There is a movement
+// for each of its threads.
+pub fn Trail.follow(
+  self,
+  previous: Dump,
+  dump: Dump,
+  is_cut_short: Bool,
+  waits: [Wait],
+  movements: [Movement],
+  found: [Blocker],
+) -> Trail {
   positions = positions_by_identity(previous, @blockers)
   owners = locks.known_owners(waits)
 
@@ -22,10 +36,20 @@ pub fn Trail.follow(self, previous: Dump, dump: Dump, waits: [Wait], found: [Blo
   for blocker in found {
     continues = @find_continued(positions, dump, owners, blocker)
     dumps = if continues is some(at) { one_more(@blockers[at].dumps) } else { 1 }
-    followed.push(Blocker { ..blocker, continues, dumps })
+    trend: Trend = if continues is not none {
+      trend_of_continued(movements, blocker)
+    } else if @is_handed_over(dump, owners, movements, blocker) {
+      :handed_over
+    } else if @is_whole and not is_cut_short {
+      :new
+    } else {
+      :unsure
+    }
+
+    followed.push(Blocker { ..blocker, continues, dumps, trend })
   }
 
-  Trail { blockers: followed, owners }
+  Trail { is_whole: not is_cut_short, blockers: followed, owners }
 }
 
 // A blocker can only continue one with the same identity.
@@ -69,4 +93,23 @@ fn Trail.find_continued(
 // the owner of. They are positions in the previous dump, since an id may be of any length.
 fn Trail.earlier_owners(self, thread: Thread, owners: Map<Text, Size>) -> List<Size> {
   thread.holds.filter_map(lock => if owners.has(lock) { @owners.get(lock) } else { none })
+}
+
+fn trend_of_continued(movements: [Movement], blocker: Blocker) -> Trend {
+  if not blocker.threads.is_empty() and blocker.threads.all(at => movements[at].is_stuck) {
+    return :frozen
+  }
+
+  if blocker.threads.any(at => movements[at].has_changed) { :busy } else { :lasting }
+}
+
+fn Trail.is_handed_over(
+  self,
+  dump: Dump,
+  owners: Map<Text, Size>,
+  movements: [Movement],
+  blocker: Blocker,
+) -> Bool {
+  thread = blocker.lone_thread() else return false
+  @earlier_owners(dump.threads[thread], owners).any(was => was != movements[thread].earlier)
 }

@@ -11,27 +11,27 @@ fn outline(dumps: [Text]) -> List<Text> {
   report = reports_on(dumps)[dumps.size - 1]
   report.blockers.map(blocker => {
     ids = blocker.threads.map(at => copy report.threads[at].id).sorted().join("+")
-    var text = "{blocker.lock else ids} for {blocker.dumps}"
+    var text = "{blocker.lock else ids} {blocker.trend.name} for {blocker.dumps}"
     if blocker.continues is some(at) { text.add(" from {at}") }
     text
   })
 }
 
 test "a thread that keeps a lock and stands still" {
-  expect outline([dump_a]) == ["3 for 1"]
-  expect outline([dump_a, dump_a]) == ["3 for 2 from 0"]
-  expect outline([dump_a, dump_a, dump_a]) == ["3 for 3 from 0"]
+  expect outline([dump_a]) == ["3 unsure for 1"]
+  expect outline([dump_a, dump_a]) == ["3 frozen for 2 from 0"]
+  expect outline([dump_a, dump_a, dump_a]) == ["3 frozen for 3 from 0"]
 }
 
 test "a thread that keeps a lock as it moves, and then stops" {
   moved = "{waiter};thread 3 running;holds pool;at get:6;at evict:2;at run;end"
-  expect outline([dump_a, moved]) == ["3 for 2 from 0"]
-  expect outline([dump_a, moved, moved]) == ["3 for 3 from 0"]
+  expect outline([dump_a, moved]) == ["3 busy for 2 from 0"]
+  expect outline([dump_a, moved, moved]) == ["3 frozen for 3 from 0"]
 }
 
 test "a lock that changes hands, and is then let go" {
   taken = dump_a.replace("thread 3", "thread 2")
-  expect outline([dump_a, taken]) == ["2 for 1"]
+  expect outline([dump_a, taken]) == ["2 handed_over for 1"]
   expect outline([dump_a, taken, "thread 1 running;end"]) == []
 }
 
@@ -39,32 +39,33 @@ test "a deadlock that forms, and is then listed in another order" {
   first = "thread 1 blocked;holds a;waits b"
   second = "thread 2 blocked;holds b"
   dumps = ["{first};{second};end", "{first};{second};waits a;end", "{second};waits a;{first};end"]
-  expect outline(dumps[..2]) == ["1+2 for 1"]
-  expect outline(dumps) == ["1+2 for 2 from 0"]
+  expect outline(dumps[..2]) == ["1+2 new for 1"]
+  expect outline(dumps) == ["1+2 frozen for 2 from 0"]
 }
 
 test "a thread that's cut off in one dump" {
   cut = "{waiter};thread 3 running;holds pool;at get:5"
-  expect outline([dump_a, cut]) == ["3 for 2 from 0"]
-  expect outline([dump_a, cut, dump_a]) == ["3 for 3 from 0"]
+  expect outline([dump_a, cut]) == ["3 lasting for 2 from 0"]
+  expect outline([dump_a, cut, dump_a]) == ["3 lasting for 3 from 0"]
 }
 
 test "a thread that's missing from a cut dump" {
-  expect outline([dump_a, waiter]) == ["pool for 1"]
-  expect outline([dump_a, waiter, dump_a]) == ["3 for 1"]
+  expect outline([dump_a, waiter]) == ["pool unsure for 1"]
+  expect outline([dump_a, waiter, dump_a]) == ["3 unsure for 1"]
 }
 
 test "a thread that blocks with another lock, beside an owner that stays unknown" {
   first = "{waiter};{owner};thread 4 blocked;waits socket;end"
-  expect outline([first, first.replace("pool", "disk")]) == ["3 for 1", "socket for 2 from 1"]
+  expect outline([first, first.replace("pool", "disk")])
+    == ["3 new for 1", "socket lasting for 2 from 1"]
 }
 
 test "a thread continues only by a lock that is waited for in both dumps" {
   both = "thread 3 running;holds a;holds b;end"
   first = "thread 1 blocked;waits a;{both}"
-  expect outline([first, "thread 1 blocked;waits b;{both}"]) == ["3 for 1"]
+  expect outline([first, "thread 1 blocked;waits b;{both}"]) == ["3 new for 1"]
   expect outline([first, "thread 1 blocked;waits b;thread 2 blocked;waits a;{both}"])
-    == ["3 for 2 from 0"]
+    == ["3 frozen for 2 from 0"]
 }
 
 test "a deadlock doesn't continue if any id or wait differs" {
@@ -82,7 +83,44 @@ test "a deadlock doesn't continue if any id or wait differs" {
 test "several holders continue by their lock, whoever they are" {
   first = "{waiter};thread 2 running;holds pool;{owner};end"
   others = "{waiter};thread 4 running;holds pool;thread 5 running;holds pool;end"
-  expect outline([first, others]) == ["pool for 2 from 0"]
-  expect outline([first, "{waiter};end"]) == ["pool for 1"]
-  expect outline([first, dump_a]) == ["3 for 1"]
+  expect outline([first, others]) == ["pool lasting for 2 from 0"]
+  expect outline([first, "{waiter};end"]) == ["pool new for 1"]
+  expect outline([first, dump_a]) == ["3 new for 1"]
+}
+
+test "any change to a blamed thread makes its blocker busy" {
+  changed = each(
+    dump_a.replace("3 running", "3 running renamed"),
+    dump_a.replace("3 running", "3 idle"),
+    dump_a.replace("at run", "at run;at main"),
+    dump_a.replace("holds pool", "holds pool;holds other"),
+  )
+
+  expect outline([dump_a, changed]) == ["3 busy for 2 from 0"]
+}
+
+test "several holders are frozen only if all are stuck, and busy if any has changed" {
+  first = "{waiter};thread 2 running;holds pool;{owner}"
+  moved = first.replace("2 running", "2 idle")
+  expect outline(["{first};end", "{first};end"]) == ["pool frozen for 2 from 0"]
+  expect outline(["{first};end", first]) == ["pool lasting for 2 from 0"]
+  expect outline(["{first};end", moved]) == ["pool busy for 2 from 0"]
+  expect outline(["{first};end", "{first};waits x;end"])
+    == ["pool busy for 2 from 0", "x new for 1"]
+}
+
+test "a lock is handed over from the middle of a chain, and in a cut dump" {
+  chained = "{waiter};thread 2 blocked;holds pool;waits x;end"
+  expect outline([chained, dump_a]) == ["3 handed_over for 1"]
+  expect outline([chained, "{waiter};{owner}"]) == ["3 handed_over for 1"]
+}
+
+test "a lock isn't handed over if nobody waited for it, or its owner is the same" {
+  expect outline(["thread 2 running;holds pool;end", dump_a]) == ["3 new for 1"]
+  expect outline(["{waiter};{owner};waits x;end", dump_a]) == ["3 new for 1"]
+}
+
+test "a blocker is new after a whole dump with no threads" {
+  expect outline(["end", dump_a]) == ["3 new for 1"]
+  expect outline(["", dump_a]) == ["3 unsure for 1"]
 }

@@ -1,7 +1,7 @@
 // Checks how blockers are followed against a slow model of README.md's rules. The model reads only
 // the parts of each report that model.tests checks.
 
-import threaddump { Blocker, Report, Stack, Thread }
+import threaddump { Blocker, Report, Stack, Thread, Trend }
 import ./helpers { reports_on }
 
 // A blocker with its report, so that its threads can be looked up.
@@ -49,6 +49,36 @@ fn run_of(earlier: [Report], now: Sighting) -> List<Sighting> {
   run
 }
 
+fn stack_of(report: Report, thread: Thread) -> Stack { report.groups[thread.group].stack }
+
+fn has_changed(previous: Report, report: Report, now: Thread) -> Bool {
+  was = previous.threads.first_where(thread => thread.id == now.id) else return false
+  if stack_of(previous, was).is_cut_off or stack_of(report, now).is_cut_off { return false }
+
+  (was.name, was.state, was.holds, was.waits_for) != (now.name, now.state, now.holds, now.waits_for)
+    or stack_of(previous, was) != stack_of(report, now)
+}
+
+fn Sighting.trend_after(self, previous: Report) -> Trend {
+  if sightings(previous).any(was => @continues(was)) {
+    stuck = @report.stuck.count(entry => @blocker.threads.has(entry.thread))
+    if stuck > 0 and stuck == @blocker.threads.size { return :frozen }
+    if @blamed().any(thread => has_changed(previous, @report, thread)) { return :busy }
+    return :lasting
+  }
+
+  for wait in @report.waits {
+    if @is_one_thread()
+        and owner_of(@report, wait.lock) == @blamed()[0].id
+        and owner_of(previous, wait.lock) is some(id)
+        and id != @blamed()[0].id {
+      return :handed_over
+    }
+  }
+
+  if previous.is_cut_short or @report.is_cut_short { :unsure } else { :new }
+}
+
 fn expect_followed(reports: [Report]) {
   for at, report in reports {
     earlier = reports[..at]
@@ -57,6 +87,7 @@ fn expect_followed(reports: [Report]) {
       run = run_of(earlier, now)
       expect now.blocker.continues == before.find_where(was => now.continues(was))
       expect now.blocker.dumps == run.size
+      expect now.blocker.trend == if at == 0 { :unsure } else { now.trend_after(reports[at - 1]) }
     }
   }
 }

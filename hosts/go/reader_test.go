@@ -45,7 +45,7 @@ func expectEqual[T any](t *testing.T, got, want T) {
 
 // firstSeen is a blocker of a Reader's first report.
 func firstSeen(cause Cause, threads []int, lock string, heldUp []int) Blocker {
-	return Blocker{Cause: cause, Threads: threads, Lock: lock, HeldUp: heldUp, Dumps: 1}
+	return Blocker{Cause: cause, Threads: threads, Lock: lock, HeldUp: heldUp, Dumps: 1, Trend: TrendUnsure}
 }
 
 func TestThreadsGroupsAndBadLines(t *testing.T) {
@@ -179,8 +179,20 @@ func TestBlockersAreFollowedAcrossUploads(t *testing.T) {
 	want := firstSeen(CauseThread, []int{1}, "", []int{0})
 	expectEqual(t, upload(t, reader, dump)[0].Report.Blockers, []Blocker{want})
 
-	want.Continues, want.Dumps = &zero, 2
+	want.Continues, want.Dumps, want.Trend = &zero, 2, TrendFrozen
 	expectEqual(t, upload(t, reader, dump)[0].Report.Blockers, []Blocker{want})
+}
+
+func TestEveryTrendReachesGo(t *testing.T) {
+	const waiter, owner = "dump;thread 1 blocked;waits a;", "thread 2 running;holds a;"
+	var trends []Trend
+	for _, event := range upload(t, open(t, Options{}), waiter+"end;"+waiter+"end;"+
+		waiter+owner+"end;"+waiter+owner+"end;"+waiter+owner+"at f;end;"+
+		waiter+"thread 3 running;holds a;end;") {
+		trends = append(trends, event.Report.Blockers[0].Trend)
+	}
+	expectEqual(t, trends,
+		[]Trend{TrendUnsure, TrendLasting, TrendNew, TrendFrozen, TrendBusy, TrendHandedOver})
 }
 
 func TestClosedReader(t *testing.T) {

@@ -106,7 +106,30 @@ type Blocker struct {
 
 	// Dumps is how many reports in a row have had it, counting this one.
 	Dumps int `json:"dumps"`
+
+	Trend Trend `json:"trend"`
 }
+
+// Trend says how a blocker compares with the previous report. A blocker has the
+// first of these that fits.
+type Trend string
+
+const (
+	// TrendFrozen continues, and blames at least one thread, and all that it
+	// blames are stuck.
+	TrendFrozen Trend = "frozen"
+	// TrendBusy continues, and a thread that it blames is whole in both dumps and
+	// has changed its name, state, stack or locks.
+	TrendBusy Trend = "busy"
+	// TrendLasting continues.
+	TrendLasting Trend = "lasting"
+	// TrendHandedOver is one thread, and owns a waited-for lock that was waited
+	// for before, with another known owner.
+	TrendHandedOver Trend = "handed_over"
+	// TrendNew has a previous dump, and neither that nor this one is cut short.
+	TrendNew    Trend = "new"
+	TrendUnsure Trend = "unsure"
+)
 
 // Cause says why a chain of waits ends.
 type Cause string
