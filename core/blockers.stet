@@ -33,6 +33,10 @@ pub data Blocker {
   continues: Size? = none,  // This is a position in the previous report's blockers.
   dumps: Int = 1,           // This many reports in a row have had it, counting this one.
   trend: Trend = :unsure,
+
+  // For one thread, its whole stacks in those reports share this many outermost frames. It's none
+  // unless this stack and an earlier one are whole.
+  steady_frames: Size? = none,
 }
 
 pub Blocker is Json

@@ -4,6 +4,7 @@ import ./blockers { Blocker, Trend }
 import ./dump { Dump, Thread }
 import ./history { one_more }
 import ./locks { Wait }
+import ./steady { Common }
 
 // How a thread compares with the one that had its id in the previous dump. It has only changed if
 // both dumps show it whole.
@@ -13,6 +14,7 @@ pub data Movement { earlier: Size?, is_stuck: Bool, has_changed: Bool }
 pub type Trail {
   is_whole: Bool = false,  // This is false too before the first report.
   pub readonly blockers: List<Blocker> = [],
+  common: List<Common?> = [],       // This has an entry for each blocker.
   owners: Map<Text, Size> = Map(),  // This has each waited-for lock whose owner is known.
 }
 
@@ -32,7 +34,7 @@ pub fn Trail.follow(
   positions = positions_by_identity(previous, @blockers)
   owners = locks.known_owners(waits)
 
-  var followed = List<Blocker>()
+  var followed = List<Blocker>(), common = List<Common?>()
   for blocker in found {
     continues = @find_continued(positions, dump, owners, blocker)
     dumps = if continues is some(at) { one_more(@blockers[at].dumps) } else { 1 }
@@ -46,10 +48,12 @@ pub fn Trail.follow(
       :unsure
     }
 
-    followed.push(Blocker { ..blocker, continues, dumps, trend })
+    (frames, steady_frames) = @compare_stacks(previous, dump, blocker, continues)
+    common.push(frames)
+    followed.push(Blocker { ..blocker, continues, dumps, trend, steady_frames })
   }
 
-  Trail { is_whole: not is_cut_short, blockers: followed, owners }
+  Trail { is_whole: not is_cut_short, blockers: followed, common, owners }
 }
 
 // A blocker can only continue one with the same identity.
@@ -112,4 +116,24 @@ fn Trail.is_handed_over(
 ) -> Bool {
   thread = blocker.lone_thread() else return false
   @earlier_owners(dump.threads[thread], owners).any(was => was != movements[thread].earlier)
+}
+
+// Returns the frames that the blocker's stacks now have in common, and the count to report.
+fn Trail.compare_stacks(
+  self,
+  previous: Dump,
+  dump: Dump,
+  blocker: Blocker,
+  continues: Size?,
+) -> (Common?, Size?) {
+  thread = blocker.lone_thread() else return (none, none)
+  stack = dump.stack_of(thread)
+  if continues is some(at)
+      and @common[at] is some(earlier)
+      and @blockers[at].lone_thread() is some(was) {
+    common = earlier.after(previous.stack_of(was), stack)
+    return (common, if common is :outermost(count) { count } else { none })
+  }
+
+  (steady.first(stack), none)
 }

@@ -13,20 +13,21 @@ fn outline(dumps: [Text]) -> List<Text> {
     ids = blocker.threads.map(at => copy report.threads[at].id).sorted().join("+")
     var text = "{blocker.lock else ids} {blocker.trend.name} for {blocker.dumps}"
     if blocker.continues is some(at) { text.add(" from {at}") }
+    if blocker.steady_frames is some(count) { text.add(", {count} steady") }
     text
   })
 }
 
 test "a thread that keeps a lock and stands still" {
   expect outline([dump_a]) == ["3 unsure for 1"]
-  expect outline([dump_a, dump_a]) == ["3 frozen for 2 from 0"]
-  expect outline([dump_a, dump_a, dump_a]) == ["3 frozen for 3 from 0"]
+  expect outline([dump_a, dump_a]) == ["3 frozen for 2 from 0, 3 steady"]
+  expect outline([dump_a, dump_a, dump_a]) == ["3 frozen for 3 from 0, 3 steady"]
 }
 
 test "a thread that keeps a lock as it moves, and then stops" {
   moved = "{waiter};thread 3 running;holds pool;at get:6;at evict:2;at run;end"
-  expect outline([dump_a, moved]) == ["3 busy for 2 from 0"]
-  expect outline([dump_a, moved, moved]) == ["3 frozen for 3 from 0"]
+  expect outline([dump_a, moved]) == ["3 busy for 2 from 0, 1 steady"]
+  expect outline([dump_a, moved, moved]) == ["3 frozen for 3 from 0, 1 steady"]
 }
 
 test "a lock that changes hands, and is then let go" {
@@ -46,7 +47,7 @@ test "a deadlock that forms, and is then listed in another order" {
 test "a thread that's cut off in one dump" {
   cut = "{waiter};thread 3 running;holds pool;at get:5"
   expect outline([dump_a, cut]) == ["3 lasting for 2 from 0"]
-  expect outline([dump_a, cut, dump_a]) == ["3 lasting for 3 from 0"]
+  expect outline([dump_a, cut, dump_a]) == ["3 lasting for 3 from 0, 3 steady"]
 }
 
 test "a thread that's missing from a cut dump" {
@@ -65,7 +66,7 @@ test "a thread continues only by a lock that is waited for in both dumps" {
   first = "thread 1 blocked;waits a;{both}"
   expect outline([first, "thread 1 blocked;waits b;{both}"]) == ["3 new for 1"]
   expect outline([first, "thread 1 blocked;waits b;thread 2 blocked;waits a;{both}"])
-    == ["3 frozen for 2 from 0"]
+    == ["3 frozen for 2 from 0, 0 steady"]
 }
 
 test "a deadlock doesn't continue if any id or wait differs" {
@@ -92,11 +93,11 @@ test "any change to a blamed thread makes its blocker busy" {
   changed = each(
     dump_a.replace("3 running", "3 running renamed"),
     dump_a.replace("3 running", "3 idle"),
-    dump_a.replace("at run", "at run;at main"),
+    dump_a.replace("at get:5", "at deeper;at get:5"),
     dump_a.replace("holds pool", "holds pool;holds other"),
   )
 
-  expect outline([dump_a, changed]) == ["3 busy for 2 from 0"]
+  expect outline([dump_a, changed]) == ["3 busy for 2 from 0, 3 steady"]
 }
 
 test "several holders are frozen only if all are stuck, and busy if any has changed" {
@@ -123,4 +124,28 @@ test "a lock isn't handed over if nobody waited for it, or its owner is the same
 test "a blocker is new after a whole dump with no threads" {
   expect outline(["end", dump_a]) == ["3 new for 1"]
   expect outline(["", dump_a]) == ["3 unsure for 1"]
+}
+
+// The steady frames of thread 3 in each report. A stack with no `end` is cut off.
+fn steady_in(stacks: [Text]) -> List<Size?> {
+  dumps = stacks.map(stack => "{waiter};thread 3 running;holds pool;{stack}")
+  reports_on(dumps).map(report => report.blockers[0].steady_frames)
+}
+
+test "a frame that was once left is never steady again" {
+  (first, other) = ("at f;at g;at h;end", "at f;at x;at h;end")
+  expect steady_in([first, other, first, first]) == [none, 1, 1, 1]
+  expect steady_in([first, "at h;end", first]) == [none, 1, 1]
+  expect steady_in([first, "end", first]) == [none, 0, 0]
+}
+
+test "steady frames leave out stacks that are cut off" {
+  (first, other) = ("at f;at g;at h;end", "at x;at g;at h;end")
+  expect steady_in(["at f", first, first]) == [none, none, 3]
+  expect steady_in([first, other, "at y", "at z", first]) == [none, 2, none, none, 2]
+}
+
+test "steady frames start again when the blocker does" {
+  moved = dump_a.replace("at run", "at other")
+  expect outline([moved, "end", dump_a, dump_a]) == ["3 frozen for 2 from 0, 3 steady"]
 }

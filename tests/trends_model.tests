@@ -79,6 +79,19 @@ fn Sighting.trend_after(self, previous: Report) -> Trend {
   if previous.is_cut_short or @report.is_cut_short { :unsure } else { :new }
 }
 
+fn steady_frames_of(run: [Sighting]) -> Int? {
+  if not run[0].is_one_thread() { return none }
+
+  stacks = run.map(each => stack_of(each.report, each.blamed()[0]))
+  whole = stacks.filter(stack => not stack.is_cut_off)
+  if stacks[0].is_cut_off or whole.size < 2 { return none }
+
+  frames = whole[0].frames
+  var count = frames.size
+  while not whole.all(stack => stack.frames.ends_with(frames.last_items(count))) { count -= 1 }
+  count
+}
+
 fn expect_followed(reports: [Report]) {
   for at, report in reports {
     earlier = reports[..at]
@@ -87,6 +100,7 @@ fn expect_followed(reports: [Report]) {
       run = run_of(earlier, now)
       expect now.blocker.continues == before.find_where(was => now.continues(was))
       expect now.blocker.dumps == run.size
+      expect now.blocker.steady_frames == steady_frames_of(run)
       expect now.blocker.trend == if at == 0 { :unsure } else { now.trend_after(reports[at - 1]) }
     }
   }

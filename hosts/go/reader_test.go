@@ -175,12 +175,16 @@ func TestStuckAcrossUploads(t *testing.T) {
 func TestBlockersAreFollowedAcrossUploads(t *testing.T) {
 	reader := open(t, Options{})
 	const dump = "dump;thread 1 blocked;waits pool;thread 3 running;holds pool;at get;at run;end;"
-	zero := 0
+	zero, two := 0, 2
 	want := firstSeen(CauseThread, []int{1}, "", []int{0})
 	expectEqual(t, upload(t, reader, dump)[0].Report.Blockers, []Blocker{want})
 
-	want.Continues, want.Dumps, want.Trend = &zero, 2, TrendFrozen
+	want.Continues, want.Dumps, want.Trend, want.SteadyFrames = &zero, 2, TrendFrozen, &two
 	expectEqual(t, upload(t, reader, dump)[0].Report.Blockers, []Blocker{want})
+
+	want.Dumps, want.Trend, want.SteadyFrames = 3, TrendBusy, &zero
+	moved := strings.Replace(dump, "at run", "at exit", 1)
+	expectEqual(t, upload(t, reader, moved)[0].Report.Blockers, []Blocker{want})
 }
 
 func TestEveryTrendReachesGo(t *testing.T) {

@@ -108,6 +108,11 @@ type Blocker struct {
 	Dumps int `json:"dumps"`
 
 	Trend Trend `json:"trend"`
+
+	// SteadyFrames is for a blocker that is one thread. It is how many outermost
+	// frames its whole stacks have in common, over all those reports, and may be
+	// 0. It is nil unless this stack and an earlier one are whole.
+	SteadyFrames *int `json:"steady_frames,omitempty"`
 }
 
 // Trend says how a blocker compares with the previous report. A blocker has the
