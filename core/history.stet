@@ -13,7 +13,7 @@ pub data Stuck { thread: Size, dumps: Int }
 pub Stuck is Json
 
 // What a dump shows beside the earlier ones.
-pub data Comparison { stuck: List<Stuck>, blockers: List<Blocker> }
+pub data Comparison { stuck: List<Stuck>, blockers: List<Blocker>, cleared: List<Size> }
 
 pub type History {
   pub readonly previous: Dump = Dump(),
@@ -104,6 +104,7 @@ pub fn History.advance(
   }
 
   trail = @trail.follow(@previous, dump, is_cut_short, waits, movements, found)
+  cleared = @trail.find_cleared(@previous, trail, dump)
   self = History {
     previous: dump,
     dumps_unchanged,
@@ -111,7 +112,7 @@ pub fn History.advance(
     seen: proof_only(earlier_dumps + [latest]),
   }
 
-  Comparison { stuck, blockers: @trail.blockers }
+  Comparison { stuck, blockers: @trail.blockers, cleared }
 }
 
 // This is public so that the Reader's claims can name the one panic that it allows here.

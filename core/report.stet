@@ -23,6 +23,9 @@ pub type Report {
   // Each waiting thread is held up by one of these. The one that holds up the most comes first.
   pub readonly blockers: List<Blocker>,
 
+  // These are positions in the previous report's blockers, in rising order.
+  pub readonly cleared: List<Size>,
+
   pub readonly main: MainThread?,  // This is none if no thread that was read is marked `main`.
   pub readonly stuck: List<Stuck>,
 }
@@ -132,6 +135,7 @@ pub fn analyze(label: Str, is_cut_short: Bool, dump: Dump, edit past: History) -
     waits,
     deadlocks: followed.cycles,
     blockers: compared.blockers,
+    cleared: compared.cleared,
     main,
     stuck: compared.stuck,
   }

@@ -56,6 +56,23 @@ pub fn Trail.follow(
   Trail { is_whole: not is_cut_short, blockers: followed, common, owners }
 }
 
+// Returns the positions of this trail's blockers that have cleared in the next.
+pub fn Trail.find_cleared(self, previous: Dump, next: Trail, dump: Dump) -> List<Size> {
+  if not next.is_whole or @blockers.is_empty() { return [] }
+
+  continued = Set.of(next.blockers.filter_map(blocker => blocker.continues))
+  still_waiting = Set.of(dump.threads.filter_map(thread => id_and_wait(thread)))
+  var cleared = List<Size>()
+  for at, blocker in @blockers {
+    if continued.has(at) { continue }
+    if not waits_of(previous, blocker.held_up).any(wait => still_waiting.has(wait)) {
+      cleared.push(at)
+    }
+  }
+
+  cleared
+}
+
 // A blocker can only continue one with the same identity.
 type Identity =
   | thread(id: Text)
@@ -66,10 +83,14 @@ type Identity =
 fn identity_of(dump: Dump, blocker: Blocker) -> Identity {
   match blocker.cause {
     :thread | :cut_off_thread => :thread(dump.threads[blocker.threads[0]].id)
-    :deadlock => :deadlock(blocker.threads.filter_map(at => id_and_wait(dump.threads[at])).sorted())
+    :deadlock => :deadlock(waits_of(dump, blocker.threads).sorted())
     :unknown_owner => :unknown_owner(blocker.lock)
     :several_owners => :several_owners(blocker.lock)
   }
+}
+
+fn waits_of(dump: Dump, threads: [Size]) -> List<(Text, Text)> {
+  threads.filter_map(at => id_and_wait(dump.threads[at]))
 }
 
 fn id_and_wait(thread: Thread) -> (Text, Text)? { (thread.id, try thread.waits_for) }

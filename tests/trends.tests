@@ -1,21 +1,23 @@
 // Follows blockers from dump to dump. A semicolon stands for a line break.
 
-import ./helpers { reports_on }
+import ./helpers { events_of, reports_on }
 
 const waiter = "thread 1 blocked;at borrow;waits pool"
 const owner = "thread 3 running;holds pool;at get:5;at evict:1;at run"
 const dump_a = "{waiter};{owner};end"
 
-// Sums up each blocker of the last dump in a few words.
+// Sums up each blocker of the last dump in a few words, and then each that has cleared.
 fn outline(dumps: [Text]) -> List<Text> {
   report = reports_on(dumps)[dumps.size - 1]
-  report.blockers.map(blocker => {
+  lines = report.blockers.map(blocker => {
     ids = blocker.threads.map(at => copy report.threads[at].id).sorted().join("+")
     var text = "{blocker.lock else ids} {blocker.trend.name} for {blocker.dumps}"
     if blocker.continues is some(at) { text.add(" from {at}") }
     if blocker.steady_frames is some(count) { text.add(", {count} steady") }
     text
   })
+
+  lines + report.cleared.map(at => "{at} cleared")
 }
 
 test "a thread that keeps a lock and stands still" {
@@ -33,7 +35,7 @@ test "a thread that keeps a lock as it moves, and then stops" {
 test "a lock that changes hands, and is then let go" {
   taken = dump_a.replace("thread 3", "thread 2")
   expect outline([dump_a, taken]) == ["2 handed_over for 1"]
-  expect outline([dump_a, taken, "thread 1 running;end"]) == []
+  expect outline([dump_a, taken, "thread 1 running;end"]) == ["0 cleared"]
 }
 
 test "a deadlock that forms, and is then listed in another order" {
@@ -58,13 +60,13 @@ test "a thread that's missing from a cut dump" {
 test "a thread that blocks with another lock, beside an owner that stays unknown" {
   first = "{waiter};{owner};thread 4 blocked;waits socket;end"
   expect outline([first, first.replace("pool", "disk")])
-    == ["3 new for 1", "socket lasting for 2 from 1"]
+    == ["3 new for 1", "socket lasting for 2 from 1", "0 cleared"]
 }
 
 test "a thread continues only by a lock that is waited for in both dumps" {
   both = "thread 3 running;holds a;holds b;end"
   first = "thread 1 blocked;waits a;{both}"
-  expect outline([first, "thread 1 blocked;waits b;{both}"]) == ["3 new for 1"]
+  expect outline([first, "thread 1 blocked;waits b;{both}"]) == ["3 new for 1", "0 cleared"]
   expect outline([first, "thread 1 blocked;waits b;thread 2 blocked;waits a;{both}"])
     == ["3 frozen for 2 from 0, 0 steady"]
 }
@@ -148,4 +150,31 @@ test "steady frames leave out stacks that are cut off" {
 test "steady frames start again when the blocker does" {
   moved = dump_a.replace("at run", "at other")
   expect outline([moved, "end", dump_a, dump_a]) == ["3 frozen for 2 from 0, 3 steady"]
+}
+
+test "a blocker isn't cleared while any thread that it held up waits for the same lock" {
+  behind = "thread 2 blocked;waits inner"
+  first = "{behind};{waiter};holds inner;{owner};end"
+  expect outline([first, "{behind};thread 1 running;holds inner;end"]) == ["1 new for 1"]
+  expect outline([first, "thread 2 blocked;waits pool;end"]) == ["pool new for 1", "0 cleared"]
+}
+
+test "a blocker that continues isn't cleared, though all of its waiters are new" {
+  expect outline([dump_a, dump_a.replace("thread 1", "thread 2")])
+    == ["3 frozen for 2 from 0, 3 steady"]
+}
+
+test "nothing clears in a cut dump, but a cut dump's blockers can clear" {
+  cut = each("thread 1 running", "")
+  expect outline([dump_a, cut]) == []
+  expect outline([dump_a, cut, "end"]) == []
+  expect outline(["thread 2 blocked;waits x;{waiter}", "end"]) == ["0 cleared", "1 cleared"]
+}
+
+test "a dump that a bad line or a clash cuts short has no new or cleared blocker" {
+  bad = each("junk", "thread 5 idle")
+  upload = "dump;{dump_a};dump;thread 4 blocked;waits x;thread 5 idle;{bad};end;"
+  [:report(_), :report(cut), :bad_line(_)] =
+    events_of(upload.replace(";", "\n")) else panic("the second dump should be cut")
+  expect cut.blockers.map(blocker => blocker.trend) == [:unsure] and cut.cleared.is_empty()
 }

@@ -92,10 +92,21 @@ fn steady_frames_of(run: [Sighting]) -> Int? {
   count
 }
 
+fn Sighting.has_cleared_in(self, report: Report) -> Bool {
+  not report.is_cut_short
+    and not sightings(report).any(now => now.continues(self))
+    and @blocker.held_up.all(at => {
+      was = @report.threads[at]
+      report.threads.first_where(now => now.id == was.id)?.waits_for != was.waits_for
+    })
+}
+
 fn expect_followed(reports: [Report]) {
   for at, report in reports {
     earlier = reports[..at]
     before = earlier.last_items(1).flat_map(previous => sightings(previous))
+    expect report.cleared
+      == List<Size>.filled_by(before.size, i => i).filter(i => before[i].has_cleared_in(report))
     for now in sightings(report) {
       run = run_of(earlier, now)
       expect now.blocker.continues == before.find_where(was => now.continues(was))

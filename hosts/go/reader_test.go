@@ -185,6 +185,9 @@ func TestBlockersAreFollowedAcrossUploads(t *testing.T) {
 	want.Dumps, want.Trend, want.SteadyFrames = 3, TrendBusy, &zero
 	moved := strings.Replace(dump, "at run", "at exit", 1)
 	expectEqual(t, upload(t, reader, moved)[0].Report.Blockers, []Blocker{want})
+
+	expectEqual(t, upload(t, reader, "dump;end;")[0].Report.Cleared, []int{0})
+	expectEqual(t, upload(t, reader, "dump;end;")[0].Report.Cleared, []int{})
 }
 
 func TestEveryTrendReachesGo(t *testing.T) {

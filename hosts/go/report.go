@@ -32,6 +32,11 @@ type Report struct {
 	// most comes first.
 	Blockers []Blocker `json:"blockers"`
 
+	// Cleared has indexes into the Blockers of the Reader's previous report, in
+	// rising order. One has cleared if this dump isn't cut short, nothing
+	// continues it, and no thread that it held up still waits for the same lock.
+	Cleared []int `json:"cleared"`
+
 	// Main is nil if no thread that was read is marked as the main one.
 	Main *MainThread `json:"main,omitempty"`
 
