@@ -36,6 +36,7 @@ type triage struct {
 	log        io.Writer
 	asJSON     bool
 	sawBadLine bool
+	blockers   []pastBlocker // those of the last report, in any upload
 }
 
 func (t *triage) run(paths []string, stdin io.Reader) error {
@@ -102,7 +103,7 @@ func (t *triage) show(name string, events []threaddump.Event) error {
 				return err
 			}
 		default:
-			printer{t.out, event.Report}.print()
+			t.blockers = printer{t.out, event.Report, t.blockers}.print()
 		}
 		if err := t.out.Flush(); err != nil {
 			return err

@@ -53,8 +53,8 @@ func TestOtherBlockersAndABadLine(t *testing.T) {
 	out, log, err := runTriage(false, strings.NewReader(strings.ReplaceAll(upload, ";", "\n")))
 	for _, want := range []string{
 		"waiting behind the main thread: #3\n",
-		"1 thread held up by the holders of db: \ufffd[2J #1, #5\n",
-		"1 thread held up by #5, which is cut off\n",
+		"1 thread held up by the holders of db: \ufffd[2J #1, #5 (unsure; 0 of them stuck)\n",
+		"1 thread held up by #5, which is cut off (unsure; 0 of them stuck)\n    (cut off)\n",
 	} {
 		if !strings.Contains(out, want) {
 			t.Errorf("no %q in\n%s", want, out)
@@ -84,7 +84,7 @@ func TestALongNameIsNotRepeatedForEachSharedLock(t *testing.T) {
 		others += fmt.Sprintf("thread %d blocked\nholds l%d\nwaits l%d\n", n, n, n)
 	}
 	out, _, err := runTriage(false, strings.NewReader(upload+others+"end\n"))
-	want := "held up by the holders of l499: " + strings.Repeat("é", 200) + "… #first, #499\n"
+	want := "held up by the holders of l499: " + strings.Repeat("é", 200) + "… #first, #499 (unsure; 0 of them stuck)\n"
 	if !strings.Contains(out, want) || err != nil {
 		t.Errorf("printed %d bytes for %d, and not %q: %v", len(out), len(upload+others), want, err)
 	}

@@ -14,9 +14,18 @@ import (
 type printer struct {
 	out io.Writer
 	*threaddump.Report
+	previous []pastBlocker // one for each blocker of the previous report
 }
 
-func (p printer) print() {
+// A pastBlocker has what the next report's text needs, so that the whole of a
+// large report isn't kept for it.
+type pastBlocker struct {
+	description string
+	heldUp      int
+}
+
+// print returns what the next report's printer needs of this one.
+func (p printer) print() []pastBlocker {
 	ending := ""
 	if p.IsCutShort {
 		ending = ", cut short"
@@ -28,14 +37,16 @@ func (p printer) print() {
 		p.printWaits(cycle)
 	}
 	p.printMain()
-	for _, blocker := range p.Blockers {
-		p.line("  %s held up by %s", count(len(blocker.HeldUp)), p.describe(blocker))
+	blockers := p.printBlockers()
+	for _, cleared := range p.Cleared {
+		p.line("  cleared: %s", p.previous[cleared].description)
 	}
 	for _, stuck := range p.Stuck {
 		p.line("  stuck for %d dumps: %s", stuck.Dumps, p.name(stuck.Thread))
 	}
 	p.printGroups()
 	p.line("")
+	return blockers
 }
 
 func (p printer) printMain() {
@@ -59,6 +70,43 @@ func (p printer) printWaits(chain []int) {
 	}
 }
 
+func (p printer) printBlockers() []pastBlocker {
+	isStuck := make([]bool, len(p.Threads))
+	for _, stuck := range p.Stuck {
+		isStuck[stuck.Thread] = true
+	}
+
+	var printed []pastBlocker
+	for _, blocker := range p.Blockers {
+		stuck := 0
+		for _, thread := range blocker.HeldUp {
+			if isStuck[thread] {
+				stuck++
+			}
+		}
+		description, heldUp := p.describe(blocker), len(blocker.HeldUp)
+		p.line("  %s held up by %s (%s; %d of them stuck)", count(heldUp), description, p.trend(blocker), stuck)
+		printed = append(printed, pastBlocker{description, heldUp})
+
+		if blocker.Cause == threaddump.CauseThread || blocker.Cause == threaddump.CauseCutOffThread {
+			steady := 0
+			if blocker.SteadyFrames != nil {
+				steady = *blocker.SteadyFrames
+			}
+			p.printStack(p.Groups[p.Threads[blocker.Threads[0]].Group].Stack, steady)
+		}
+	}
+	return printed
+}
+
+func (p printer) trend(blocker threaddump.Blocker) string {
+	if blocker.Continues == nil {
+		return string(blocker.Trend)
+	}
+	before := p.previous[*blocker.Continues].heldUp
+	return fmt.Sprintf("%s for %d dumps; held up %d before", blocker.Trend, blocker.Dumps, before)
+}
+
 // printGroups prints each stack once, with the commonest first.
 func (p printer) printGroups() {
 	groups := slices.Clone(p.Groups)
@@ -67,12 +115,21 @@ func (p printer) printGroups() {
 	})
 	for _, group := range groups {
 		p.line("  stack of %s: %s", count(len(group.Threads)), p.names(group.Threads))
-		for _, frame := range group.Stack.Frames {
+		p.printStack(group.Stack, 0)
+	}
+}
+
+// printStack marks this many of the outermost frames as steady.
+func (p printer) printStack(stack threaddump.Stack, steady int) {
+	for depth, frame := range stack.Frames {
+		if depth < len(stack.Frames)-steady {
 			p.line("    at %s", frame)
+		} else {
+			p.line("    steady at %s", frame)
 		}
-		if group.Stack.IsCutOff {
-			p.line("    (cut off)")
-		}
+	}
+	if stack.IsCutOff {
+		p.line("    (cut off)")
 	}
 }
 
