@@ -35,5 +35,6 @@ awk -v threads=200000 'BEGIN {
 }' | "$work/triage" > "$work/out"
 grep -qx 'dump 2: 200000 threads, cut short' "$work/out"
 test "$(grep -c '200000 threads held up by the deadlock' "$work/out")" = 2
-test "$(grep -c 'stuck for 2 dumps' "$work/out")" = 199999
+grep -qF '(lasting for 2 dumps; held up 200000 before; 199999 of them stuck)' "$work/out"
+test "$(grep -c 'stuck for' "$work/out")" = 0
 test "$(grep -c 'stack of 2000 threads' "$work/out")" = 199

@@ -41,9 +41,7 @@ func (p printer) print() []pastBlocker {
 	for _, cleared := range p.Cleared {
 		p.line("  cleared: %s", p.previous[cleared].description)
 	}
-	for _, stuck := range p.Stuck {
-		p.line("  stuck for %d dumps: %s", stuck.Dumps, p.name(stuck.Thread))
-	}
+	p.printStuck()
 	p.printGroups()
 	p.line("")
 	return blockers
@@ -105,6 +103,33 @@ func (p printer) trend(blocker threaddump.Blocker) string {
 	}
 	before := p.previous[*blocker.Continues].heldUp
 	return fmt.Sprintf("%s for %d dumps; held up %d before", blocker.Trend, blocker.Dumps, before)
+}
+
+// printStuck prints a line for each stack. It leaves out the threads that wait
+// for a lock, which their blocker's line has counted.
+func (p printer) printStuck() {
+	var groups []int
+	threads, dumps := map[int][]int{}, map[int]int{}
+	for _, stuck := range p.Stuck {
+		thread := p.Threads[stuck.Thread]
+		if thread.WaitsFor != "" {
+			continue
+		}
+		if threads[thread.Group] == nil {
+			groups = append(groups, thread.Group)
+			dumps[thread.Group] = stuck.Dumps
+		}
+		threads[thread.Group] = append(threads[thread.Group], stuck.Thread)
+		dumps[thread.Group] = min(dumps[thread.Group], stuck.Dumps)
+	}
+
+	for _, group := range groups {
+		place := ""
+		if frames := p.Groups[group].Stack.Frames; len(frames) > 0 {
+			place = " at " + frames[0]
+		}
+		p.line("  %s stuck for %d dumps%s: %s", count(len(threads[group])), dumps[group], place, p.names(threads[group]))
+	}
 }
 
 // printGroups prints each stack once, with the commonest first.

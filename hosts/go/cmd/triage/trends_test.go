@@ -54,3 +54,31 @@ func TestClearedBlockersAreNamedFromThePreviousReport(t *testing.T) {
 		"thread 9 idle other;")
 	expectLines(t, text, "  cleared: evictor #3", "  cleared: the unknown owner of socket")
 }
+
+func TestStuckThreadsGetALineForEachStack(t *testing.T) {
+	const first = "thread 1 running;at poll;thread 2 idle;holds a;thread 3 blocked;at poll;waits a;"
+	const later = first + "thread 4 running;at poll;thread 5 idle;at poll;"
+	expectLines(t, textOfLast(t, first, later, later),
+		"  1 thread held up by #2 (frozen for 3 dumps; held up 1 before; 1 of them stuck)",
+		"  2 threads stuck for 2 dumps at poll: #1, #4",
+		"  1 thread stuck for 3 dumps: #2",
+		"  stack of 4 threads: #1, #3, #4, #5")
+}
+
+func TestASpinningThreadStandsOutFromThoseThatItHoldsUp(t *testing.T) {
+	dump := func(frame string) string {
+		return numbered(200, "thread wTHIS blocked;at borrow;waits pool;") +
+			"thread 3 running;holds pool;at " + frame + ";at evict:1;at run;" +
+			numbered(12, "thread pTHIS running;at poll;")
+	}
+	text := textOfLast(t, dump("get:5"), dump("get:6"), dump("get:7"))
+	expectLines(t, text,
+		"  200 threads held up by #3 (busy for 3 dumps; held up 200 before; 200 of them stuck)",
+		"    at get:7",
+		"    steady at evict:1",
+		"    steady at run",
+		"  12 threads stuck for 3 dumps at poll: #p0, #p1, #p2, #p3 and 8 more")
+	if strings.Count(text, "\n") > 30 {
+		t.Error(text)
+	}
+}

@@ -27,8 +27,6 @@ dump 09:44:05: 4 threads, cut short
     backup #8 waits for cache
   3 threads held up by the deadlock of sync #7, backup #8 (unsure; 2 of them stuck)
   1 thread held up by the unknown owner of socket (unsure; 0 of them stuck)
-  stuck for 2 dumps: ui #1
-  stuck for 2 dumps: sync #7
   stack of 1 thread: ui #1
     at Cache.get
     at Screen.draw
