@@ -1,7 +1,7 @@
 // Generated inputs are small, so these dumps are written by hand to be as large as real ones.
 
 import threaddump { Stack, State, Stuck, Thread }
-import ./helpers { events_of, report_of, reports_of }
+import ./helpers { events_of, report_of, reports_of, reports_on }
 
 // A line for each number below the count. A semicolon stands for a line break.
 fn numbered(count: Size, line: fn(Size) -> Text) -> Text {
@@ -96,4 +96,29 @@ test "a long lock name doesn't slow down the threads that are held up behind it"
   waiters = numbered(20_000, id => "thread {id} blocked;waits a")
   report = report_of("thread first blocked;holds a;waits {long};{waiters}")
   expect report.blockers.map(blocker => blocker.held_up.size) == [20_001]
+}
+
+// If the steady frames were copied for each cut dump, this would run into the test's time limit.
+test "a deep stack doesn't slow down the cut dumps that follow it" {
+  start = "dump;thread 1 blocked;waits a;thread 2 running;holds a;"
+  whole = "{start}{numbered(200_000, depth => "at f{depth}")};end;"
+  reports = reports_of((whole + start.repeat(20_000) + whole).replace(";", "\n"))
+  last = reports[20_001].blockers[0]
+  expect last.dumps == 20_002 and last.steady_frames == 200_000
+}
+
+// The same goes for comparing its stack, or reading its id, once for each lock.
+test "a large thread doesn't slow down the blockers of its many locks" {
+  is_shared = each(false, true)
+  waiters = numbered(
+    20_000,
+    n => "thread {n} blocked;waits l{n}" + if is_shared { ";holds l{n}" } else { "" },
+  )
+  holds = numbered(20_000, n => "holds l{n}")
+  long = "x".repeat(8_000_000)
+  dumps = ["1", "1", "2"].map(id => "{waiters};thread {long}{id} running;at {long};{holds};end")
+  reports = reports_on(dumps + ["end"])
+  expect reports[1].blockers.all(blocker => blocker.trend == :frozen)
+  expect reports[2].blockers[0].trend == if is_shared { :lasting } else { :handed_over }
+  expect reports[3].cleared.size == if is_shared { 20_000 } else { 1 }
 }

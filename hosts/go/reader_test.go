@@ -230,6 +230,24 @@ func TestMemoryDoesNotGrowWithTheNumberOfDumps(t *testing.T) {
 	}
 }
 
+func TestMemoryDoesNotGrowWhileABlockerContinues(t *testing.T) {
+	reader := open(t, Options{MaxMemory: 1 << 20})
+	for i := range 20_000 {
+		// One dump in three is cut short by the next.
+		dump := fmt.Sprintf("dump\nthread 1 blocked\nwaits a\nthread 2 running\nholds a\nat %0200d\nat run\n", i)
+		if i%3 != 0 {
+			dump += "end\n"
+		}
+		events, err := reader.Push([]byte(dump))
+		if err != nil {
+			t.Fatal(i, err)
+		}
+		if i%3 != 0 {
+			expectEqual(t, events[len(events)-1].Report.Blockers[0].Dumps, i+1)
+		}
+	}
+}
+
 func TestConcurrentCallers(t *testing.T) {
 	shared := open(t, Options{})
 	var group sync.WaitGroup

@@ -30,7 +30,8 @@ var crowds = map[string]struct{ hub, member string }{
 type shape func(textSize, crowdSize int) string
 
 // forEachShape pairs each hub with each crowd. An upload has its dump twice, so
-// that the two are compared as well.
+// that the two are compared as well, and then an empty one that clears its
+// blockers.
 func forEachShape(t *testing.T, test func(*testing.T, shape)) {
 	for hubName, hub := range hubs {
 		for crowdName, crowd := range crowds {
@@ -41,7 +42,7 @@ func forEachShape(t *testing.T, test func(*testing.T, shape)) {
 						"thread LONG blocked LONG;main;at LONG;holds l0;" +
 						numbered(crowdSize, crowd.hub) + hub + "end;"
 					long := strings.Repeat("x", textSize)
-					return strings.NewReplacer(";", "\n", "LONG", long).Replace(dump + dump)
+					return strings.NewReplacer(";", "\n", "LONG", long).Replace(dump + dump + "dump;end;")
 				})
 			})
 		}
