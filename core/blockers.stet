@@ -123,6 +123,15 @@ pub spec fn blames_only_holders(threads: [Thread], blocker: Blocker) -> Bool {
   }
 }
 
+// The lists differ only in what comes from comparing reports.
+pub spec fn are_alike(found: [Blocker], followed: [Blocker]) -> Bool {
+  found.size == followed.size and every at, blocker in followed { is_alike(found[at], blocker) }
+}
+
+pub spec fn is_alike(a: Blocker, b: Blocker) -> Bool {
+  a.cause == b.cause and a.threads == b.threads and a.lock == b.lock and a.held_up == b.held_up
+}
+
 // Chains that stop at one lock share a root, though they end at different waiters. Each thread in
 // a chain looks its root up, so a lock is given by its first waiter and not by its name, which may
 // be of any length.

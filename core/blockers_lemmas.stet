@@ -176,3 +176,38 @@ proof fn last_wait_is_for(dump: Dump, blocker: Blocker, blamed: Size, thread: In
     if is_waiting(dump.threads, owner) { last_wait_is_for(dump, blocker, blamed, owner, steps - 1) }
   }
 }
+
+pub proof fn alike_are_blockers(dump: Dump, found: [Blocker], followed: [Blocker]) {
+  require are_blockers(dump.threads, dump.groups, found), are_alike(found, followed)
+  claim are_blockers(dump.threads, dump.groups, followed)
+
+  prove every at, blocker in followed { is_blocker(dump.threads, dump.groups, blocker) } by {
+    alike_is_blocker(dump, found[at], blocker)
+  }
+
+  prove every at in 0..dump.threads.size {
+    followed.count(blocker => blocker.held_up.has(at))
+      == found.count(blocker => blocker.held_up.has(at))
+  } by {
+    alike_hold_up_the_same(found, followed, at)
+  }
+}
+
+proof fn alike_is_blocker(dump: Dump, a: Blocker, b: Blocker) {
+  require is_blocker(dump.threads, dump.groups, a), is_alike(a, b)
+  claim is_blocker(dump.threads, dump.groups, b)
+
+  prove every at in 0..dump.threads.size {
+    is_held_up(dump.threads, at, a) == is_held_up(dump.threads, at, b)
+  }
+}
+
+proof fn alike_hold_up_the_same(found: [Blocker], followed: [Blocker], thread: Size) {
+  require are_alike(found, followed)
+  claim followed.count(blocker => blocker.held_up.has(thread))
+    == found.count(blocker => blocker.held_up.has(thread))
+
+  if found.size > 0 {
+    alike_hold_up_the_same(found[..found.size - 1], followed[..found.size - 1], thread)
+  }
+}

@@ -21,6 +21,7 @@ pub type History {
   trail: Trail = Trail(),
   pub readonly seen: ProofOnly<List<Snapshot>> = proof_only([]),  // This has every dump so far.
 }
+  claim trends.are_in(@previous, @trail.blockers)
   claim @dumps_unchanged.size == @previous.threads.size
   claim if @seen.last() is some(last) {
     last == snapshot_of(@previous)
@@ -67,10 +68,13 @@ pub fn History.advance(
   spec earlier_dumps = old @seen
   spec latest = snapshot_of(old dump)
   proved require locks.are_waits(dump.threads, waits)
+  proved require blockers.are_blockers(dump.threads, dump.groups, found)
+  claim blockers.are_alike(found, result.blockers)
   claim are_stuck(earlier_dumps, latest, result.stuck) and @seen == earlier_dumps + [latest]
   claim every stuck in result.stuck { has_not_moved(old @previous, old dump, stuck.thread) }
   claim identical(@previous, old dump)
 
+  proof trends.blockers_are_in(dump, found)
   earlier_by_id = positions_by_id(@previous)
 
   wanted_locks = Set.of(waits.map(wait => wait.lock))
@@ -81,6 +85,7 @@ pub fn History.advance(
   var stuck = List<Stuck>(), dumps_unchanged = List<Int>(), movements = List<Movement>()
   for at, thread in dump.threads {
     invariant are_stuck_below(at, earlier_dumps, latest, stuck)
+    invariant movements.size == at
     invariant dumps_unchanged.size == at and every done in 0..at {
       dumps_unchanged[done] == run_length(earlier_dumps, latest, dump.threads[done])
     }

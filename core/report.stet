@@ -121,12 +121,15 @@ pub fn analyze(label: Str, is_cut_short: Bool, dump: Dump, edit past: History) -
   }
 
   found_blockers = blockers.find(dump, waits, followed)
-  prove every blocker in found_blockers { blockers.blames_only_holders(dump.threads, blocker) } by {
+  compared = past.advance(dump, is_cut_short, waits, found_blockers)
+  proof blockers.alike_are_blockers(dump, found_blockers, compared.blockers)
+  prove every blocker in compared.blockers {
+    blockers.blames_only_holders(dump.threads, blocker)
+  } by {
     blockers.nobody_else_is_blamed(dump, blocker)
   }
 
-  main = main_thread.find(dump.threads, next, found_blockers)
-  compared = past.advance(dump, is_cut_short, waits, found_blockers)
+  main = main_thread.find(dump.threads, next, compared.blockers)
   Report {
     label,
     is_cut_short,

@@ -17,8 +17,33 @@ pub type Trail {
   common: List<Common?> = [],       // This has an entry for each blocker.
   owners: Map<Text, Size> = Map(),  // This has each waited-for lock whose owner is known.
 }
+  claim @common.size == @blockers.size
 
-pub fn Trail.new() -> Trail { Trail {} }
+// The blocker's threads are in the dump.
+spec fn is_in(dump: Dump, blocker: Blocker) -> Bool {
+  (every at in blocker.threads { at < dump.threads.size })
+    and (every at in blocker.held_up { at < dump.threads.size })
+    and if blocker.cause is :thread | :cut_off_thread { blocker.threads.size == 1 } else { true }
+}
+
+pub spec fn are_in(dump: Dump, found: [Blocker]) -> Bool {
+  every blocker in found { is_in(dump, blocker) }
+}
+
+pub proof fn blockers_are_in(dump: Dump, found: [Blocker]) {
+  require blockers.are_blockers(dump.threads, dump.groups, found)
+  claim are_in(dump, found)
+
+  prove every blocker in found { is_in(dump, blocker) } by {
+    unfold blockers.is_blocker(dump.threads, dump.groups, blocker)
+  }
+}
+
+pub fn Trail.new() -> Trail {
+  claim result.blockers.size == 0
+
+  Trail {}
+}
 
 // Returns the trail of the next dump, with the blockers that were found in it. There is a movement
 // for each of its threads.
@@ -31,11 +56,17 @@ pub fn Trail.follow(
   movements: [Movement],
   found: [Blocker],
 ) -> Trail {
+  proved require are_in(previous, @blockers) and are_in(dump, found)
+  proved require movements.size == dump.threads.size
+  claim blockers.are_alike(found, result.blockers) and are_in(dump, result.blockers)
+
   positions = positions_by_identity(previous, @blockers)
   owners = locks.known_owners(waits)
 
   var followed = List<Blocker>(), common = List<Common?>()
-  for blocker in found {
+  for done, blocker in found {
+    invariant blockers.are_alike(found[..done], followed) and common.size == done
+
     continues = @find_continued(positions, dump, owners, blocker)
     dumps = if continues is some(at) { one_more(@blockers[at].dumps) } else { 1 }
     trend: Trend = if continues is not none {
@@ -58,6 +89,8 @@ pub fn Trail.follow(
 
 // Returns the positions of this trail's blockers that have cleared in the next.
 pub fn Trail.find_cleared(self, previous: Dump, next: Trail, dump: Dump) -> List<Size> {
+  proved require are_in(previous, @blockers)
+
   if not next.is_whole or @blockers.is_empty() { return [] }
 
   continued = Set.of(next.blockers.filter_map(blocker => blocker.continues))
@@ -81,6 +114,8 @@ type Identity =
   | several_owners(lock: Text?)
 
 fn identity_of(dump: Dump, blocker: Blocker) -> Identity {
+  proved require is_in(dump, blocker)
+
   match blocker.cause {
     :thread | :cut_off_thread => :thread(dump.threads[blocker.threads[0]].id)
     :deadlock => :deadlock(waits_of(dump, blocker.threads).sorted())
@@ -90,12 +125,17 @@ fn identity_of(dump: Dump, blocker: Blocker) -> Identity {
 }
 
 fn waits_of(dump: Dump, threads: [Size]) -> List<(Text, Text)> {
+  proved require every at in threads { at < dump.threads.size }
+
   threads.filter_map(at => id_and_wait(dump.threads[at]))
 }
 
 fn id_and_wait(thread: Thread) -> (Text, Text)? { (thread.id, try thread.waits_for) }
 
 fn positions_by_identity(dump: Dump, found: [Blocker]) -> Map<Identity, Size> {
+  proved require are_in(dump, found)
+  claim every _, at in result { at < found.size }
+
   var positions = Map<Identity, Size>()
   for at, blocker in found { positions[identity_of(dump, blocker)] = at }
   positions
@@ -108,6 +148,9 @@ fn Trail.find_continued(
   owners: Map<Text, Size>,
   blocker: Blocker,
 ) -> Size? {
+  proved require is_in(dump, blocker) and every _, at in positions { at < @blockers.size }
+  claim if result is some(at) { at < @blockers.size }
+
   at = try positions.get(identity_of(dump, blocker))
   thread = blocker.lone_thread() else return at
   was = try @blockers[at].lone_thread()
@@ -121,6 +164,8 @@ fn Trail.earlier_owners(self, thread: Thread, owners: Map<Text, Size>) -> List<S
 }
 
 fn trend_of_continued(movements: [Movement], blocker: Blocker) -> Trend {
+  proved require every at in blocker.threads { at < movements.size }
+
   if not blocker.threads.is_empty() and blocker.threads.all(at => movements[at].is_stuck) {
     return :frozen
   }
@@ -135,6 +180,8 @@ fn Trail.is_handed_over(
   movements: [Movement],
   blocker: Blocker,
 ) -> Bool {
+  proved require is_in(dump, blocker) and movements.size == dump.threads.size
+
   thread = blocker.lone_thread() else return false
   @earlier_owners(dump.threads[thread], owners).any(was => was != movements[thread].earlier)
 }
@@ -147,6 +194,9 @@ fn Trail.compare_stacks(
   blocker: Blocker,
   continues: Size?,
 ) -> (Common?, Size?) {
+  proved require are_in(previous, @blockers) and is_in(dump, blocker)
+  proved require if continues is some(at) { at < @blockers.size }
+
   thread = blocker.lone_thread() else return (none, none)
   stack = dump.stack_of(thread)
   if continues is some(at)
