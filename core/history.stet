@@ -3,6 +3,7 @@
 
 import json { Json }
 import ./blockers { Blocker }
+import ./continuity { Reported, are_followed, last_of }
 import ./dump { Dump, Thread }
 import ./locks { Wait }
 import ./stillness { Snapshot, are_stuck, are_stuck_below, run_length }
@@ -19,15 +20,10 @@ pub type History {
   pub readonly previous: Dump = Dump(),
   dumps_unchanged: List<Int> = [],  // This has a count for each thread of the previous dump.
   trail: Trail = Trail(),
-  pub readonly seen: ProofOnly<List<Snapshot>> = proof_only([]),  // This has every dump so far.
+  pub readonly seen: ProofOnly<List<Reported>> = proof_only([]),  // This has every report so far.
 }
-  claim trends.are_in(@previous, @trail.blockers)
+  claim @trail.is_left_by(@seen, @previous)
   claim @dumps_unchanged.size == @previous.threads.size
-  claim if @seen.last() is some(last) {
-    last == snapshot_of(@previous)
-  } else {
-    @previous.threads.size == 0
-  }
   claim every at, thread in @previous.threads {
     @seen.size > 0
       and @dumps_unchanged[at]
@@ -70,7 +66,10 @@ pub fn History.advance(
   proved require locks.are_waits(dump.threads, waits)
   proved require blockers.are_blockers(dump.threads, dump.groups, found)
   claim blockers.are_alike(found, result.blockers)
-  claim are_stuck(earlier_dumps, latest, result.stuck) and @seen == earlier_dumps + [latest]
+  claim @seen
+    == earlier_dumps + [Reported { dump: latest, is_cut_short, blockers: result.blockers }]
+  claim are_stuck(earlier_dumps, latest, result.stuck)
+  claim are_followed(earlier_dumps, last_of(@seen), result.cleared)
   claim every stuck in result.stuck { has_not_moved(old @previous, old dump, stuck.thread) }
   claim identical(@previous, old dump)
 
@@ -108,13 +107,14 @@ pub fn History.advance(
     if is_stuck { stuck.push(Stuck { thread: at, dumps }) }
   }
 
-  trail = @trail.follow(@previous, dump, is_cut_short, waits, movements, found)
+  trail = @trail.follow(@seen, @previous, dump, is_cut_short, waits, movements, found)
+  spec reported = Reported { dump: latest, is_cut_short, blockers: trail.blockers }
   cleared = @trail.find_cleared(@previous, trail, dump)
   self = History {
     previous: dump,
     dumps_unchanged,
     trail,
-    seen: proof_only(earlier_dumps + [latest]),
+    seen: proof_only(earlier_dumps + [reported]),
   }
 
   Comparison { stuck, blockers: @trail.blockers, cleared }

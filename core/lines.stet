@@ -1,12 +1,12 @@
 // Gathers whole lines into dumps, and reports each dump as it ends.
 
 import json { Json }
+import ./continuity { Reported }
 import ./draft { Draft, Refusal }
 import ./history { History }
 import ./layout { Line, Problem }
 import ./meaning
 import ./report { Report }
-import ./stillness { Snapshot, are_stuck }
 import ./transcript { Outcome, Transcript }
 import ./written { are_read_as, threads_in, trusted }
 
@@ -46,29 +46,25 @@ pub spec fn are_events_for(was: Transcript, now: Transcript, events: [Event]) ->
 }
 
 // These are the dumps that have been reported, once these events have been given too.
-pub spec fn seen_after(seen: [Snapshot], events: [Event]) -> List<Snapshot> {
+pub spec fn seen_after(seen: [Reported], events: [Event]) -> List<Reported> {
   last = events.last() else return seen
   earlier = seen_after(seen, events[..events.size - 1])
-  if last is :report(found) { earlier + [snapshot_in(found)] } else { earlier }
+  if last is :report(found) { earlier + [report.as_reported(found)] } else { earlier }
 }
 
-spec fn snapshot_in(found: Report) -> Snapshot {
-  Snapshot { threads: found.threads, groups: found.groups }
-}
-
-// Each report's stuck threads come from comparing it with just the reports that came before it.
-pub spec fn are_compared(seen: [Snapshot], events: [Event]) -> Bool {
+// Each report is compared with just the reports that came before it.
+pub spec fn are_compared(seen: [Reported], events: [Event]) -> Bool {
   last = events.last() else return true
   earlier = events[..events.size - 1]
   are_compared(seen, earlier)
     and if last is :report(found) {
-      are_stuck(seen_after(seen, earlier), snapshot_in(found), found.stuck)
+      report.is_compared(seen_after(seen, earlier), found)
     } else {
       true
     }
 }
 
-pub proof fn comparisons_join(seen: [Snapshot], first: [Event], second: [Event]) {
+pub proof fn comparisons_join(seen: [Reported], first: [Event], second: [Event]) {
   about are_compared(seen, first), are_compared(seen_after(seen, first), second)
   claim seen_after(seen, first + second) == seen_after(seen_after(seen, first), second)
   claim are_compared(seen, first + second)
@@ -94,7 +90,7 @@ pub type LineReader {
     @draft is none
   }
 
-pub spec fn LineReader.seen(self) -> List<Snapshot> { @history.seen }
+pub spec fn LineReader.seen(self) -> List<Reported> { @history.seen }
 
 spec fn LineReader.has_thread(self, at: Int) -> Bool {
   @draft is some(open) and at < open.written.size

@@ -72,6 +72,14 @@ fn owner_among(holders: [Size]) -> Owner {
 
 // Returns the owner of each lock that is waited for, where it's known.
 pub fn known_owners(waits: [Wait]) -> Map<Text, Size> {
+  claim every lock, thread in result {
+    any wait in waits {
+      wait.lock == lock and wait.owner == :known(Holder { thread })
+    }
+  }
+
+  claim every wait in waits { wait.owner is not :known(_) or result.has(wait.lock) }
+
   var owners = Map<Text, Size>()
   for wait in waits {
     if wait.owner is :known(holder) { owners[wait.lock] = holder.thread }

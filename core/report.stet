@@ -3,11 +3,12 @@
 import json { Json }
 import ./blockers { Blocker }
 import ./chains
+import ./continuity { Reported, are_followed }
 import ./dump { Dump, Group, Thread, is_grouping }
-import ./history { History, Stuck, has_not_moved, snapshot_of }
+import ./history { History, Stuck, has_not_moved }
 import ./locks { Wait }
 import ./main_thread { MainThread }
-import ./stillness { are_stuck }
+import ./stillness { Snapshot, are_stuck }
 
 // Each thread that a report mentions is a position in its `threads`.
 pub type Report {
@@ -99,13 +100,24 @@ spec fn is_main_thread(threads: [Thread], found: [Blocker], main: MainThread) ->
     }
 }
 
+pub spec fn as_reported(report: Report) -> Reported {
+  dump = Snapshot { threads: report.threads, groups: report.groups }
+  Reported { dump, is_cut_short: report.is_cut_short, blockers: report.blockers }
+}
+
+// All that the report says about the earlier ones is right.
+pub spec fn is_compared(earlier: [Reported], report: Report) -> Bool {
+  latest = as_reported(report)
+  are_stuck(earlier, latest.dump, report.stuck) and are_followed(earlier, latest, report.cleared)
+}
+
 pub fn analyze(label: Str, is_cut_short: Bool, dump: Dump, edit past: History) -> Report {
   claim result.label == label and result.is_cut_short == is_cut_short
   claim result.threads == dump.threads and result.groups == dump.groups
   claim follows_every_wait(result)
   claim every stuck in result.stuck { has_not_moved(old past.previous, dump, stuck.thread) }
-  claim are_stuck(old past.seen, snapshot_of(dump), result.stuck)
-  claim identical(past.previous, dump) and past.seen == old past.seen + [snapshot_of(dump)]
+  claim is_compared(old past.seen, result)
+  claim identical(past.previous, dump) and past.seen == old past.seen + [as_reported(result)]
 
   waits = locks.find_waits(dump.threads)
   next = locks.link_threads(dump.threads, waits)

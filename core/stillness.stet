@@ -1,6 +1,7 @@
 // Which threads appear stuck, by the rules in README.md. History is proved to agree with this, so
 // it mustn't share any of History's helpers.
 
+import ./continuity { Reported }
 import ./dump { Group, Stack, Thread }
 import ./history { Stuck }
 
@@ -22,10 +23,10 @@ pub spec fn is_same(earlier: Snapshot, was: Thread, later: Snapshot, now: Thread
 }
 
 // How many dumps in a row show the thread as it is in the latest, counting that one.
-pub spec fn run_length(earlier: [Snapshot], latest: Snapshot, thread: Thread) -> Int {
+pub spec fn run_length(earlier: [Reported], latest: Snapshot, thread: Thread) -> Int {
   claim 1 <= result <= earlier.size + 1
 
-  previous = earlier.last() else return 1
+  previous = earlier.last()?.dump else return 1
   was = previous.threads.first_where(each => each.id == thread.id) else return 1
   if not is_same(previous, was, latest, thread) { return 1 }
   run_length(earlier[..earlier.size - 1], previous, was) + 1
@@ -38,19 +39,19 @@ pub spec fn matters(latest: Snapshot, thread: Thread) -> Bool {
     or (thread.state != :idle and latest.stack(thread) is some(stack) and stack.frames.size > 0)
 }
 
-pub spec fn appears_stuck(earlier: [Snapshot], latest: Snapshot, thread: Thread) -> Bool {
+pub spec fn appears_stuck(earlier: [Reported], latest: Snapshot, thread: Thread) -> Bool {
   run_length(earlier, latest, thread) >= 2 and matters(latest, thread)
 }
 
 // The list has each thread that appears stuck, once, in order and with its count, and no other.
-pub spec fn are_stuck(earlier: [Snapshot], latest: Snapshot, stuck: [Stuck]) -> Bool {
+pub spec fn are_stuck(earlier: [Reported], latest: Snapshot, stuck: [Stuck]) -> Bool {
   opaque
   are_stuck_below(latest.threads.size, earlier, latest, stuck)
 }
 
 pub spec fn are_stuck_below(
   limit: Int,
-  earlier: [Snapshot],
+  earlier: [Reported],
   latest: Snapshot,
   stuck: [Stuck],
 ) -> Bool {
@@ -68,14 +69,14 @@ pub spec fn are_stuck_below(
 }
 
 // A count is never too high: each dump that it covers has the thread just as it is now.
-pub proof fn never_moved(earlier: [Snapshot], latest: Snapshot, thread: Thread) {
+pub proof fn never_moved(earlier: [Reported], latest: Snapshot, thread: Thread) {
   claim every back in 1..run_length(earlier, latest, thread) {
-    any was in earlier[earlier.size - back].threads {
-      is_same(earlier[earlier.size - back], was, latest, thread)
+    any was in earlier[earlier.size - back].dump.threads {
+      is_same(earlier[earlier.size - back].dump, was, latest, thread)
     }
   }
 
-  if earlier.last() is some(previous)
+  if earlier.last()?.dump is some(previous)
       and previous.threads.first_where(each => each.id == thread.id) is some(was) {
     never_moved(earlier[..earlier.size - 1], previous, was)
   }

@@ -1,8 +1,12 @@
 // Follows each blocker from one report to the next.
 
+part trends_lemmas
+
 import ./blockers { Blocker, Trend }
+import ./chains
+import ./continuity { Reported, has_wait, have_same_waits, last_of, one_thread, owns_wanted }
 import ./dump { Dump, Thread }
-import ./history { one_more }
+import ./history { one_more, snapshot_of }
 import ./locks { Wait }
 import ./steady { Common }
 
@@ -19,28 +23,8 @@ pub type Trail {
 }
   claim @common.size == @blockers.size
 
-// The blocker's threads are in the dump.
-spec fn is_in(dump: Dump, blocker: Blocker) -> Bool {
-  (every at in blocker.threads { at < dump.threads.size })
-    and (every at in blocker.held_up { at < dump.threads.size })
-    and if blocker.cause is :thread | :cut_off_thread { blocker.threads.size == 1 } else { true }
-}
-
-pub spec fn are_in(dump: Dump, found: [Blocker]) -> Bool {
-  every blocker in found { is_in(dump, blocker) }
-}
-
-pub proof fn blockers_are_in(dump: Dump, found: [Blocker]) {
-  require blockers.are_blockers(dump.threads, dump.groups, found)
-  claim are_in(dump, found)
-
-  prove every blocker in found { is_in(dump, blocker) } by {
-    unfold blockers.is_blocker(dump.threads, dump.groups, blocker)
-  }
-}
-
 pub fn Trail.new() -> Trail {
-  claim result.blockers.size == 0
+  claim result.is_left_by([], Dump())
 
   Trail {}
 }
@@ -49,6 +33,7 @@ pub fn Trail.new() -> Trail {
 // for each of its threads.
 pub fn Trail.follow(
   self,
+  seen: ProofOnly<List<Reported>>,
   previous: Dump,
   dump: Dump,
   is_cut_short: Bool,
@@ -56,18 +41,26 @@ pub fn Trail.follow(
   movements: [Movement],
   found: [Blocker],
 ) -> Trail {
-  proved require are_in(previous, @blockers) and are_in(dump, found)
-  proved require movements.size == dump.threads.size
-  claim blockers.are_alike(found, result.blockers) and are_in(dump, result.blockers)
+  spec latest = snapshot_of(dump)
+  proved require @is_left_by(seen, previous) and are_in(dump, found)
+  proved require locks.are_waits(dump.threads, waits) and movements.size == dump.threads.size
+  claim blockers.are_alike(found, result.blockers)
+  claim every blocker in result.blockers { continuity.is_followed(seen, latest, blocker) }
+  claim result.is_left_by(
+    seen + [Reported { dump: latest, is_cut_short, blockers: result.blockers }],
+    dump,
+  )
 
   positions = positions_by_identity(previous, @blockers)
   owners = locks.known_owners(waits)
+  prove are_owners(dump, owners)
 
   var followed = List<Blocker>(), common = List<Common?>()
   for done, blocker in found {
     invariant blockers.are_alike(found[..done], followed) and common.size == done
+    invariant every each in followed { continuity.is_followed(seen, latest, each) }
 
-    continues = @find_continued(positions, dump, owners, blocker)
+    continues = @find_continued(proof_only(previous), positions, dump, owners, blocker)
     dumps = if continues is some(at) { one_more(@blockers[at].dumps) } else { 1 }
     trend: Trend = if continues is not none {
       trend_of_continued(movements, blocker)
@@ -90,6 +83,7 @@ pub fn Trail.follow(
 // Returns the positions of this trail's blockers that have cleared in the next.
 pub fn Trail.find_cleared(self, previous: Dump, next: Trail, dump: Dump) -> List<Size> {
   proved require are_in(previous, @blockers)
+  claim continuity.are_cleared(@reported(previous), next.reported(dump), result)
 
   if not next.is_whole or @blockers.is_empty() { return [] }
 
@@ -97,6 +91,10 @@ pub fn Trail.find_cleared(self, previous: Dump, next: Trail, dump: Dump) -> List
   still_waiting = Set.of(dump.threads.filter_map(thread => id_and_wait(thread)))
   var cleared = List<Size>()
   for at, blocker in @blockers {
+    invariant chains.is_rising(cleared, at) and every done in 0..at {
+      cleared.has(done) == continuity.has_cleared(@reported(previous), next.reported(dump), done)
+    }
+
     if continued.has(at) { continue }
     if not waits_of(previous, blocker.held_up).any(wait => still_waiting.has(wait)) {
       cleared.push(at)
@@ -115,6 +113,7 @@ type Identity =
 
 fn identity_of(dump: Dump, blocker: Blocker) -> Identity {
   proved require is_in(dump, blocker)
+  claim is_identity(dump, blocker, result)
 
   match blocker.cause {
     :thread | :cut_off_thread => :thread(dump.threads[blocker.threads[0]].id)
@@ -126,6 +125,8 @@ fn identity_of(dump: Dump, blocker: Blocker) -> Identity {
 
 fn waits_of(dump: Dump, threads: [Size]) -> List<(Text, Text)> {
   proved require every at in threads { at < dump.threads.size }
+  claim are_waits_of(dump, threads, result)
+  claim if chains.has_no_repeats(threads) { result.all_distinct(wait => wait) }
 
   threads.filter_map(at => id_and_wait(dump.threads[at]))
 }
@@ -134,22 +135,29 @@ fn id_and_wait(thread: Thread) -> (Text, Text)? { (thread.id, try thread.waits_f
 
 fn positions_by_identity(dump: Dump, found: [Blocker]) -> Map<Identity, Size> {
   proved require are_in(dump, found)
-  claim every _, at in result { at < found.size }
+  claim are_positions(dump, found, result)
 
   var positions = Map<Identity, Size>()
-  for at, blocker in found { positions[identity_of(dump, blocker)] = at }
+  for at, blocker in found {
+    invariant are_positions(dump, found[..at], positions)
+
+    positions[identity_of(dump, blocker)] = at
+  }
+
   positions
 }
 
 fn Trail.find_continued(
   self,
+  previous: ProofOnly<Dump>,
   positions: Map<Identity, Size>,
   dump: Dump,
   owners: Map<Text, Size>,
   blocker: Blocker,
 ) -> Size? {
-  proved require is_in(dump, blocker) and every _, at in positions { at < @blockers.size }
-  claim if result is some(at) { at < @blockers.size }
+  proved require @describes(previous) and are_positions(previous, @blockers, positions)
+  proved require is_in(dump, blocker) and are_owners(dump, owners)
+  claim continuity.is_link(@reported(previous), snapshot_of(dump), blocker, result)
 
   at = try positions.get(identity_of(dump, blocker))
   thread = blocker.lone_thread() else return at
@@ -160,6 +168,10 @@ fn Trail.find_continued(
 // Returns who owned each of this thread's locks before, for those that both dumps wait for and know
 // the owner of. They are positions in the previous dump, since an id may be of any length.
 fn Trail.earlier_owners(self, thread: Thread, owners: Map<Text, Size>) -> List<Size> {
+  claim every was: Size {
+    result.has(was) == any lock in thread.holds { owners.has(lock) and @owners.get(lock) == was }
+  }
+
   thread.holds.filter_map(lock => if owners.has(lock) { @owners.get(lock) } else { none })
 }
 

@@ -1,0 +1,101 @@
+// How blockers are followed from report to report, by the rules in README.md. Trail is proved to
+// agree with this, so it mustn't share any of Trail's helpers.
+
+import ./blockers { Blocker }
+import ./chains
+import ./locks
+import ./stillness { Snapshot }
+
+// What a later report is compared with.
+pub spec data Reported { dump: Snapshot, is_cut_short: Bool, blockers: List<Blocker> }
+
+// Before the first report nothing is known, just as after a dump that was cut at its start.
+pub spec fn last_of(earlier: [Reported]) -> Reported {
+  earlier.last()
+    else Reported { dump: Snapshot { threads: [], groups: [] }, is_cut_short: true, blockers: [] }
+}
+
+pub spec fn one_thread(blocker: Blocker) -> Size? {
+  if blocker.cause is :thread | :cut_off_thread and blocker.threads is [thread] {
+    thread
+  } else {
+    none
+  }
+}
+
+// The lock is waited for, and this thread is its known owner.
+pub spec fn owns_wanted(dump: Snapshot, thread: Int, lock: Str) -> Bool {
+  locks.is_only_holder(dump.threads, thread, lock)
+    and dump.threads.any(other => other.waits_for == lock)
+}
+
+// One of these threads has this id, and waits for this lock.
+pub spec fn has_wait(dump: Snapshot, threads: [Size], id: Str, lock: Str) -> Bool {
+  any at in threads {
+    at < dump.threads.size and dump.threads[at].id == id and dump.threads[at].waits_for == lock
+  }
+}
+
+pub spec fn is_continued(earlier: Snapshot, was: Blocker, later: Snapshot, now: Blocker) -> Bool {
+  match now.cause {
+    :thread | :cut_off_thread => one_thread(was) is some(a)
+      and one_thread(now) is some(b)
+      and (any lock: Text {
+        owns_wanted(earlier, a, lock) and owns_wanted(later, b, lock)
+      })
+      and earlier.threads[a].id == later.threads[b].id
+    :deadlock =>
+      was.cause == :deadlock and have_same_waits(earlier, was.threads, later, now.threads)
+    :unknown_owner | :several_owners => was.cause == now.cause and was.lock == now.lock
+  }
+}
+
+pub spec fn have_same_waits(earlier: Snapshot, was: [Size], later: Snapshot, now: [Size]) -> Bool {
+  opaque
+  every id: Text {
+    every lock: Text {
+      has_wait(earlier, was, id, lock) == has_wait(later, now, id, lock)
+    }
+  }
+}
+
+// This is the position of a blocker that it continues, or else it continues none.
+pub spec fn is_link(previous: Reported, latest: Snapshot, blocker: Blocker, link: Size?) -> Bool {
+  if link is some(at) {
+    at < previous.blockers.size
+      and is_continued(previous.dump, previous.blockers[at], latest, blocker)
+  } else {
+    every was in previous.blockers { not is_continued(previous.dump, was, latest, blocker) }
+  }
+}
+
+// All that the blocker says about earlier reports is right.
+pub spec fn is_followed(earlier: [Reported], latest: Snapshot, blocker: Blocker) -> Bool {
+  opaque
+  previous = last_of(earlier)
+  is_link(previous, latest, blocker, blocker.continues)
+    and blocker.dumps
+      == if blocker.continues is some(at) { previous.blockers[at].dumps + 1 } else { 1 }
+}
+
+pub spec fn has_cleared(previous: Reported, latest: Reported, at: Size) -> Bool {
+  not latest.is_cut_short
+    and at < previous.blockers.size
+    and (every blocker in latest.blockers { blocker.continues != at })
+    and not latest.dump.threads.any(thread => {
+      thread.waits_for is some(lock)
+        and has_wait(previous.dump, previous.blockers[at].held_up, thread.id, lock)
+    })
+}
+
+pub spec fn are_cleared(previous: Reported, latest: Reported, cleared: [Size]) -> Bool {
+  opaque
+  chains.is_rising(cleared, previous.blockers.size)
+    and every at: Size { cleared.has(at) == has_cleared(previous, latest, at) }
+}
+
+pub spec fn are_followed(earlier: [Reported], latest: Reported, cleared: [Size]) -> Bool {
+  opaque
+  (every blocker in latest.blockers { is_followed(earlier, latest.dump, blocker) })
+    and are_cleared(last_of(earlier), latest, cleared)
+}
