@@ -1,10 +1,11 @@
 // How blockers are followed from report to report, by the rules in README.md. Trail is proved to
 // agree with this, so it mustn't share any of Trail's helpers.
 
-import ./blockers { Blocker }
+import ./blockers { Blocker, Trend }
 import ./chains
+import ./dump { Thread }
 import ./locks
-import ./stillness { Snapshot }
+import ./stillness { Snapshot, appears_stuck }
 
 // What a later report is compared with.
 pub spec data Reported { dump: Snapshot, is_cut_short: Bool, blockers: List<Blocker> }
@@ -69,11 +70,71 @@ pub spec fn is_link(previous: Reported, latest: Snapshot, blocker: Blocker, link
   }
 }
 
+// Both dumps show all of the thread, and something about it differs.
+pub spec fn has_changed(earlier: Snapshot, later: Snapshot, now: Thread) -> Bool {
+  any was in earlier.threads {
+    was.id == now.id
+      and earlier.stack(was) is some(before)
+      and later.stack(now) is some(after)
+      and not before.is_cut_off
+      and not after.is_cut_off
+      and (was.name != now.name
+        or was.state != now.state
+        or was.holds != now.holds
+        or was.waits_for != now.waits_for
+        or before.frames != after.frames)
+  }
+}
+
+pub spec fn is_handed_over(earlier: Snapshot, later: Snapshot, blocker: Blocker) -> Bool {
+  one_thread(blocker) is some(now) and any lock: Text {
+    any was: Size {
+      owns_wanted(later, now, lock)
+        and owns_wanted(earlier, was, lock)
+        and earlier.threads[was].id != later.threads[now].id
+    }
+  }
+}
+
+pub spec fn trend_of(
+  earlier: [Reported],
+  latest: Snapshot,
+  is_cut_short: Bool,
+  blocker: Blocker,
+) -> Trend {
+  previous = last_of(earlier)
+  if blocker.continues is not none {
+    if blocker.threads.size > 0
+        and (every at in blocker.threads {
+          at < latest.threads.size and appears_stuck(earlier, latest, latest.threads[at])
+        }) {
+      return :frozen
+    }
+
+    if any at in blocker.threads {
+      at < latest.threads.size and has_changed(previous.dump, latest, latest.threads[at])
+    } {
+      return :busy
+    }
+
+    return :lasting
+  }
+
+  if is_handed_over(previous.dump, latest, blocker) { return :handed_over }
+  if earlier.size > 0 and not previous.is_cut_short and not is_cut_short { :new } else { :unsure }
+}
+
 // All that the blocker says about earlier reports is right.
-pub spec fn is_followed(earlier: [Reported], latest: Snapshot, blocker: Blocker) -> Bool {
+pub spec fn is_followed(
+  earlier: [Reported],
+  latest: Snapshot,
+  is_cut_short: Bool,
+  blocker: Blocker,
+) -> Bool {
   opaque
   previous = last_of(earlier)
   is_link(previous, latest, blocker, blocker.continues)
+    and blocker.trend == trend_of(earlier, latest, is_cut_short, blocker)
     and blocker.dumps
       == if blocker.continues is some(at) { previous.blockers[at].dumps + 1 } else { 1 }
 }
@@ -96,6 +157,46 @@ pub spec fn are_cleared(previous: Reported, latest: Reported, cleared: [Size]) -
 
 pub spec fn are_followed(earlier: [Reported], latest: Reported, cleared: [Size]) -> Bool {
   opaque
-  (every blocker in latest.blockers { is_followed(earlier, latest.dump, blocker) })
-    and are_cleared(last_of(earlier), latest, cleared)
+  (every blocker in latest.blockers {
+    is_followed(earlier, latest.dump, latest.is_cut_short, blocker)
+  }) and are_cleared(last_of(earlier), latest, cleared)
+}
+
+// Whatever the rules above say, each thread that a frozen blocker blames is just as it was.
+pub proof fn frozen_has_not_moved(
+  earlier: [Reported],
+  latest: Reported,
+  cleared: [Size],
+  blocker: Blocker,
+) {
+  require are_followed(earlier, latest, cleared), latest.blockers.has(blocker)
+  require blocker.trend == :frozen
+  claim every at in blocker.threads {
+    any was in last_of(earlier).dump.threads {
+      stillness.is_same(last_of(earlier).dump, was, latest.dump, latest.dump.threads[at])
+    }
+  }
+}
+
+// No thread is still waiting as it did behind a blocker that has cleared.
+pub proof fn cleared_holds_nobody_up(
+  earlier: [Reported],
+  latest: Reported,
+  cleared: [Size],
+  at: Size,
+) {
+  require are_followed(earlier, latest, cleared), cleared.has(at)
+
+  spec previous = last_of(earlier)
+  claim every held_up in previous.blockers[at].held_up {
+    if previous.dump.threads.get(held_up) is some(was) and was.waits_for is not none {
+      every now in latest.dump.threads { now.id != was.id or now.waits_for != was.waits_for }
+    }
+  }
+}
+
+// What a cut dump lacks is never taken for news.
+pub proof fn cut_dump_has_no_news(earlier: [Reported], latest: Reported, cleared: [Size]) {
+  require are_followed(earlier, latest, cleared), latest.is_cut_short
+  claim cleared.size == 0 and every blocker in latest.blockers { blocker.trend != :new }
 }

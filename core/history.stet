@@ -84,7 +84,7 @@ pub fn History.advance(
   var stuck = List<Stuck>(), dumps_unchanged = List<Int>(), movements = List<Movement>()
   for at, thread in dump.threads {
     invariant are_stuck_below(at, earlier_dumps, latest, stuck)
-    invariant movements.size == at
+    invariant trends.are_movements(at, earlier_dumps, dump, movements)
     invariant dumps_unchanged.size == at and every done in 0..at {
       dumps_unchanged[done] == run_length(earlier_dumps, latest, dump.threads[done])
     }
@@ -102,6 +102,8 @@ pub fn History.advance(
     }
 
     prove dumps == run_length(earlier_dumps, latest, thread)
+    prove is_stuck == stillness.appears_stuck(earlier_dumps, latest, thread)
+    prove has_changed == continuity.has_changed(snapshot_of(@previous), latest, thread)
     dumps_unchanged.push(dumps)
     movements.push(Movement { earlier, is_stuck, has_changed })
     if is_stuck { stuck.push(Stuck { thread: at, dumps }) }

@@ -8,7 +8,7 @@ import ./history { Stuck }
 // One dump, as its report shows it.
 pub spec data Snapshot { threads: List<Thread>, groups: List<Group> }
 
-spec fn Snapshot.stack(self, thread: Thread) -> Stack? { (try @groups.get(thread.group)).stack }
+pub spec fn Snapshot.stack(self, thread: Thread) -> Stack? { (try @groups.get(thread.group)).stack }
 
 // Both dumps show all of the thread, and nothing about it differs.
 pub spec fn is_same(earlier: Snapshot, was: Thread, later: Snapshot, now: Thread) -> Bool {

@@ -9,6 +9,7 @@ import ./dump { Dump, Thread }
 import ./history { one_more, snapshot_of }
 import ./locks { Wait }
 import ./steady { Common }
+import ./stillness
 
 // How a thread compares with the one that had its id in the previous dump. It has only changed if
 // both dumps show it whole.
@@ -43,9 +44,13 @@ pub fn Trail.follow(
 ) -> Trail {
   spec latest = snapshot_of(dump)
   proved require @is_left_by(seen, previous) and are_in(dump, found)
-  proved require locks.are_waits(dump.threads, waits) and movements.size == dump.threads.size
+  proved require locks.are_waits(dump.threads, waits)
+  proved require are_movements(dump.threads.size, seen, dump, movements)
   claim blockers.are_alike(found, result.blockers)
-  claim every blocker in result.blockers { continuity.is_followed(seen, latest, blocker) }
+  claim every blocker in result.blockers {
+    continuity.is_followed(seen, latest, is_cut_short, blocker)
+  }
+
   claim result.is_left_by(
     seen + [Reported { dump: latest, is_cut_short, blockers: result.blockers }],
     dump,
@@ -58,13 +63,13 @@ pub fn Trail.follow(
   var followed = List<Blocker>(), common = List<Common?>()
   for done, blocker in found {
     invariant blockers.are_alike(found[..done], followed) and common.size == done
-    invariant every each in followed { continuity.is_followed(seen, latest, each) }
+    invariant every each in followed { continuity.is_followed(seen, latest, is_cut_short, each) }
 
     continues = @find_continued(proof_only(previous), positions, dump, owners, blocker)
     dumps = if continues is some(at) { one_more(@blockers[at].dumps) } else { 1 }
     trend: Trend = if continues is not none {
       trend_of_continued(movements, blocker)
-    } else if @is_handed_over(dump, owners, movements, blocker) {
+    } else if @is_handed_over(seen, proof_only(previous), dump, owners, movements, blocker) {
       :handed_over
     } else if @is_whole and not is_cut_short {
       :new
@@ -72,6 +77,7 @@ pub fn Trail.follow(
       :unsure
     }
 
+    prove trend == continuity.trend_of(seen, latest, is_cut_short, Blocker { ..blocker, continues })
     (frames, steady_frames) = @compare_stacks(previous, dump, blocker, continues)
     common.push(frames)
     followed.push(Blocker { ..blocker, continues, dumps, trend, steady_frames })
@@ -187,14 +193,30 @@ fn trend_of_continued(movements: [Movement], blocker: Blocker) -> Trend {
 
 fn Trail.is_handed_over(
   self,
+  seen: ProofOnly<List<Reported>>,
+  previous: ProofOnly<Dump>,
   dump: Dump,
   owners: Map<Text, Size>,
   movements: [Movement],
   blocker: Blocker,
 ) -> Bool {
-  proved require is_in(dump, blocker) and movements.size == dump.threads.size
+  proved require @is_left_by(seen, previous) and is_in(dump, blocker) and are_owners(dump, owners)
+  proved require are_movements(dump.threads.size, seen, dump, movements)
+  claim result == continuity.is_handed_over(snapshot_of(previous), snapshot_of(dump), blocker)
 
   thread = blocker.lone_thread() else return false
+  prove every was in @earlier_owners(dump.threads[thread], owners) {
+    was < previous.threads.size
+      and (was == movements[thread].earlier)
+        == (previous.threads[was].id == dump.threads[thread].id)
+  }
+
+  prove every lock in dump.threads[thread].holds {
+    if owners.has(lock) and @owners.get(lock) is some(was) {
+      owns_wanted(snapshot_of(dump), thread, lock) and owns_wanted(snapshot_of(previous), was, lock)
+    }
+  }
+
   @earlier_owners(dump.threads[thread], owners).any(was => was != movements[thread].earlier)
 }
 

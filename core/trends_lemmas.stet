@@ -95,3 +95,14 @@ proof fn same_waits_sort_alike(
     same_members_sorted(a, b, (x, y) => x < y)
   }
 }
+
+// There is a movement for each thread below the limit.
+pub spec fn are_movements(limit: Int, seen: [Reported], dump: Dump, movements: [Movement]) -> Bool {
+  previous = last_of(seen).dump
+  movements.size == limit and limit <= dump.threads.size and every at, movement in movements {
+    thread = dump.threads[at]
+    movement.earlier == previous.threads.find_where(each => each.id == thread.id)
+      and movement.is_stuck == stillness.appears_stuck(seen, snapshot_of(dump), thread)
+      and movement.has_changed == continuity.has_changed(previous, snapshot_of(dump), thread)
+  }
+}
