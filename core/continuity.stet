@@ -3,7 +3,7 @@
 
 import ./blockers { Blocker, Trend }
 import ./chains
-import ./dump { Thread }
+import ./dump { Stack, Thread }
 import ./locks
 import ./stillness { Snapshot, appears_stuck }
 
@@ -124,6 +124,46 @@ pub spec fn trend_of(
   if earlier.size > 0 and not previous.is_cut_short and not is_cut_short { :new } else { :unsure }
 }
 
+// This has the blocker's stack if it's one thread that isn't cut off, and is otherwise empty.
+pub spec fn whole_stack(dump: Snapshot, blocker: Blocker) -> List<Stack> {
+  if one_thread(blocker) is some(at)
+      and dump.threads.get(at) is some(thread)
+      and dump.stack(thread) is some(stack)
+      and not stack.is_cut_off {
+    [stack]
+  } else {
+    []
+  }
+}
+
+// The whole stacks of the last report's blocker at this position, over all its reports in a row.
+pub spec fn stacks_of(earlier: [Reported], link: Size?) -> List<Stack> {
+  at = link else return []
+  last = earlier.last() else return []
+  blocker = last.blockers.get(at) else return []
+  stacks_of(earlier[..earlier.size - 1], blocker.continues) + whole_stack(last.dump, blocker)
+}
+
+// The two have the same outermost frames, for at least this many.
+pub spec fn share(a: [Text], b: [Text], count: Int) -> Bool {
+  0 <= count <= a.size and count <= b.size and a[a.size - count..] == b[b.size - count..]
+}
+
+// The stacks all have this many outermost frames in common, and no more.
+pub spec fn have_in_common(stacks: [Stack], count: Int) -> Bool {
+  opaque
+  (every stack in stacks { share(stacks[0].frames, stack.frames, count) })
+    and any stack in stacks { not share(stacks[0].frames, stack.frames, count + 1) }
+}
+
+pub spec fn is_steady_count(before: [Stack], now: [Stack], steady_frames: Size?) -> Bool {
+  if before.size > 0 and now.size > 0 {
+    steady_frames is some(count) and have_in_common(before + now, count)
+  } else {
+    steady_frames is none
+  }
+}
+
 // All that the blocker says about earlier reports is right.
 pub spec fn is_followed(
   earlier: [Reported],
@@ -135,6 +175,11 @@ pub spec fn is_followed(
   previous = last_of(earlier)
   is_link(previous, latest, blocker, blocker.continues)
     and blocker.trend == trend_of(earlier, latest, is_cut_short, blocker)
+    and is_steady_count(
+      stacks_of(earlier, blocker.continues),
+      whole_stack(latest, blocker),
+      blocker.steady_frames,
+    )
     and blocker.dumps
       == if blocker.continues is some(at) { previous.blockers[at].dumps + 1 } else { 1 }
 }

@@ -1,5 +1,6 @@
 // Finds the outermost frames that a thread never leaves, from one of its stacks to the next.
 
+import ./continuity { have_in_common, share }
 import ./dump { Stack }
 
 // The frames that all of a thread's whole stacks have had in common.
@@ -9,14 +10,45 @@ pub type Common =
   // Its latest stack is cut off. That may go on for many dumps, which mustn't each copy these.
   | kept(Frozen<List<Text>>)
 
+spec fn Common.meaning(self, latest: Stack) -> [Text] {
+  match self {
+    :outermost(count) => latest.frames[max(latest.frames.size - count, 0)..]
+    :kept(frames) => frames.value
+  }
+}
+
+spec fn are_common(stacks: [Stack], frames: [Text]) -> Bool {
+  stacks.size > 0
+    and have_in_common(stacks, frames.size)
+    and share(stacks[0].frames, frames, frames.size)
+}
+
+// It has just what these whole stacks have in common, and is none if there are none.
+pub spec fn stands_for(common: Common?, latest: Stack, stacks: [Stack]) -> Bool {
+  opaque
+  if common is some(found) { are_common(stacks, found.meaning(latest)) } else { stacks.size == 0 }
+}
+
 pub fn first(stack: Stack) -> Common? {
+  claim stands_for(result, stack, if stack.is_cut_off { [] } else { [stack] })
+
   if stack.is_cut_off { none } else { :outermost(stack.frames.size) }
 }
 
 // `was` is the latest stack so far, and `now` is the next.
-pub fn Common.after(self, was: Stack, now: Stack) -> Common {
+pub fn Common.after(self, stacks: ProofOnly<List<Stack>>, was: Stack, now: Stack) -> Common {
+  proved require stands_for(self, was, stacks)
+  claim stands_for(result, now, if now.is_cut_off { stacks } else { stacks + [now] })
+  claim if result is :outermost(count) {
+    not now.is_cut_off and have_in_common(stacks + [now], count)
+  } else {
+    now.is_cut_off
+  }
+
   if not now.is_cut_off {
-    return :outermost(@frames(was).common_suffix(now.frames).size)
+    count = @frames(was).common_suffix(now.frames).size
+    proof one_more_stack(stacks, @meaning(was), now, count)
+    return :outermost(count)
   }
 
   match self {
@@ -25,9 +57,33 @@ pub fn Common.after(self, was: Stack, now: Stack) -> Common {
   }
 }
 
-pub fn Common.frames(self, latest: Stack) -> [Text] {
+fn Common.frames(self, latest: Stack) -> [Text] {
+  claim result == @meaning(latest)
+
   match self {
     :outermost(count) => latest.frames.last_items(count)
     :kept(frames) => frames.value
   }
+}
+
+proof fn one_more_stack(stacks: [Stack], frames: [Text], next: Stack, count: Int) {
+  require are_common(stacks, frames)
+  require share(frames, next.frames, count), not share(frames, next.frames, count + 1)
+  claim are_common(stacks + [next], next.frames[next.frames.size - count..])
+
+  prove every stack in stacks { share(stacks[0].frames, stack.frames, count) } by {
+    share_fewer(stacks[0].frames, stack.frames, frames.size, count)
+  }
+
+  share_fewer(stacks[0].frames, frames, frames.size, count)
+  prove share(stacks[0].frames, next.frames, count)
+  if count < frames.size {
+    share_fewer(stacks[0].frames, frames, frames.size, count + 1)
+    prove not share(stacks[0].frames, next.frames, count + 1)
+  }
+}
+
+proof fn share_fewer(a: [Text], b: [Text], count: Int, fewer: Int) {
+  require share(a, b, count), 0 <= fewer <= count
+  claim share(a, b, fewer)
 }

@@ -4,8 +4,10 @@ part trends_lemmas
 
 import ./blockers { Blocker, Trend }
 import ./chains
-import ./continuity { Reported, has_wait, have_same_waits, last_of, one_thread, owns_wanted }
-import ./dump { Dump, Thread }
+import ./continuity {
+  Reported, has_wait, have_same_waits, last_of, one_thread, owns_wanted, stacks_of, whole_stack,
+}
+import ./dump { Dump, Stack, Thread }
 import ./history { one_more, snapshot_of }
 import ./locks { Wait }
 import ./steady { Common }
@@ -64,6 +66,9 @@ pub fn Trail.follow(
   for done, blocker in found {
     invariant blockers.are_alike(found[..done], followed) and common.size == done
     invariant every each in followed { continuity.is_followed(seen, latest, is_cut_short, each) }
+    invariant every at, each in followed {
+      is_common(dump, each, common[at], stacks_of(seen, each.continues) + whole_stack(latest, each))
+    }
 
     continues = @find_continued(proof_only(previous), positions, dump, owners, blocker)
     dumps = if continues is some(at) { one_more(@blockers[at].dumps) } else { 1 }
@@ -78,7 +83,7 @@ pub fn Trail.follow(
     }
 
     prove trend == continuity.trend_of(seen, latest, is_cut_short, Blocker { ..blocker, continues })
-    (frames, steady_frames) = @compare_stacks(previous, dump, blocker, continues)
+    (frames, steady_frames) = @compare_stacks(seen, previous, dump, blocker, continues)
     common.push(frames)
     followed.push(Blocker { ..blocker, continues, dumps, trend, steady_frames })
   }
@@ -223,20 +228,25 @@ fn Trail.is_handed_over(
 // Returns the frames that the blocker's stacks now have in common, and the count to report.
 fn Trail.compare_stacks(
   self,
+  seen: ProofOnly<List<Reported>>,
   previous: Dump,
   dump: Dump,
   blocker: Blocker,
   continues: Size?,
 ) -> (Common?, Size?) {
-  proved require are_in(previous, @blockers) and is_in(dump, blocker)
-  proved require if continues is some(at) { at < @blockers.size }
+  spec before = stacks_of(seen, continues)
+  spec now = whole_stack(snapshot_of(dump), blocker)
+  proved require @is_left_by(seen, previous) and is_in(dump, blocker)
+  proved require continuity.is_link(@reported(previous), snapshot_of(dump), blocker, continues)
+  claim is_common(dump, blocker, result.0, before + now)
+  claim continuity.is_steady_count(before, now, result.1)
 
   thread = blocker.lone_thread() else return (none, none)
   stack = dump.stack_of(thread)
   if continues is some(at)
       and @common[at] is some(earlier)
       and @blockers[at].lone_thread() is some(was) {
-    common = earlier.after(previous.stack_of(was), stack)
+    common = earlier.after(proof_only(before), previous.stack_of(was), stack)
     return (common, if common is :outermost(count) { count } else { none })
   }
 

@@ -41,7 +41,17 @@ spec fn Trail.reported(self, dump: Dump) -> Reported {
 
 // This is the trail of the last of these reports, whose dump this is.
 pub spec fn Trail.is_left_by(self, seen: [Reported], dump: Dump) -> Bool {
-  last_of(seen) == @reported(dump) and @describes(dump)
+  last_of(seen) == @reported(dump) and @describes(dump) and every at: Size {
+    at >= @blockers.size or is_common(dump, @blockers[at], @common[at], stacks_of(seen, at))
+  }
+}
+
+spec fn is_common(dump: Dump, blocker: Blocker, common: Common?, stacks: [Stack]) -> Bool {
+  if one_thread(blocker) is some(at) {
+    at < dump.threads.size and steady.stands_for(common, dump.stack_of(at), stacks)
+  } else {
+    true
+  }
 }
 
 // The list has just the waits of these threads.
