@@ -188,26 +188,10 @@ pub proof fn alike_are_blockers(dump: Dump, found: [Blocker], followed: [Blocker
   prove every at in 0..dump.threads.size {
     followed.count(blocker => blocker.held_up.has(at))
       == found.count(blocker => blocker.held_up.has(at))
-  } by {
-    alike_hold_up_the_same(found, followed, at)
   }
 }
 
 proof fn alike_is_blocker(dump: Dump, a: Blocker, b: Blocker) {
   require is_blocker(dump.threads, dump.groups, a), is_alike(a, b)
   claim is_blocker(dump.threads, dump.groups, b)
-
-  prove every at in 0..dump.threads.size {
-    is_held_up(dump.threads, at, a) == is_held_up(dump.threads, at, b)
-  }
-}
-
-proof fn alike_hold_up_the_same(found: [Blocker], followed: [Blocker], thread: Size) {
-  require are_alike(found, followed)
-  claim followed.count(blocker => blocker.held_up.has(thread))
-    == found.count(blocker => blocker.held_up.has(thread))
-
-  if found.size > 0 {
-    alike_hold_up_the_same(found[..found.size - 1], followed[..found.size - 1], thread)
-  }
 }

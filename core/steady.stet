@@ -46,9 +46,7 @@ pub fn Common.after(self, stacks: ProofOnly<List<Stack>>, was: Stack, now: Stack
   }
 
   if not now.is_cut_off {
-    count = @frames(was).common_suffix(now.frames).size
-    proof one_more_stack(stacks, @meaning(was), now, count)
-    return :outermost(count)
+    return :outermost(@frames(was).common_suffix(now.frames).size)
   }
 
   match self {
@@ -64,26 +62,4 @@ fn Common.frames(self, latest: Stack) -> [Text] {
     :outermost(count) => latest.frames.last_items(count)
     :kept(frames) => frames.value
   }
-}
-
-proof fn one_more_stack(stacks: [Stack], frames: [Text], next: Stack, count: Int) {
-  require are_common(stacks, frames)
-  require share(frames, next.frames, count), not share(frames, next.frames, count + 1)
-  claim are_common(stacks + [next], next.frames[next.frames.size - count..])
-
-  prove every stack in stacks { share(stacks[0].frames, stack.frames, count) } by {
-    share_fewer(stacks[0].frames, stack.frames, frames.size, count)
-  }
-
-  share_fewer(stacks[0].frames, frames, frames.size, count)
-  prove share(stacks[0].frames, next.frames, count)
-  if count < frames.size {
-    share_fewer(stacks[0].frames, frames, frames.size, count + 1)
-    prove not share(stacks[0].frames, next.frames, count + 1)
-  }
-}
-
-proof fn share_fewer(a: [Text], b: [Text], count: Int, fewer: Int) {
-  require share(a, b, count), 0 <= fewer <= count
-  claim share(a, b, fewer)
 }

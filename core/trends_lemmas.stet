@@ -17,10 +17,6 @@ pub spec fn are_in(dump: Dump, found: [Blocker]) -> Bool {
 pub proof fn blockers_are_in(dump: Dump, found: [Blocker]) {
   require blockers.are_blockers(dump.threads, dump.groups, found)
   claim are_in(dump, found)
-
-  prove every blocker in found { is_in(dump, blocker) } by {
-    unfold blockers.is_blocker(dump.threads, dump.groups, blocker)
-  }
 }
 
 spec fn are_owners(dump: Dump, owners: Map<Text, Size>) -> Bool {
