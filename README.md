@@ -23,11 +23,22 @@ dump 09:44:05: 4 threads, cut short
     ui #1 waits for cache
     sync #7 waits for db
     backup #8 waits for cache
-  3 threads held up by the deadlock of sync #7, backup #8
-  1 thread held up by the unknown owner of socket
-  stuck for 2 dumps: ui #1
-  stuck for 2 dumps: sync #7
+  3 threads held up by the deadlock of sync #7, backup #8 (unsure; 2 of them stuck)
+  1 thread held up by the unknown owner of socket (unsure; 0 of them stuck)
 ```
+
+Over several dumps, a thread that spins with a lock looks like this:
+
+```text
+  200 threads held up by #3 (busy for 3 dumps; held up 200 before; 200 of them stuck)
+    at get:7
+    steady at evict:1
+    steady at run
+  cleared: the unknown owner of socket
+  12 threads stuck for 3 dumps at poll: #20, #21, #22, #23 and 8 more
+```
+
+A blocker's line has its [trend](#following-blockers), and one that is a thread has its stack below. Stuck threads that wait for a lock are only counted there. The others get a line for each stack, with the smallest of their counts of dumps.
 
 ## Call it from Go
 
@@ -76,7 +87,7 @@ func show(events []threaddump.Event, err error) {
 
 Use one Reader for each frozen process, and give it the uploads oldest first. A chunk may stop at any byte. Call `EndUpload` after each upload, so that half a line can't run into the next one.
 
-A Reader keeps the current dump and the previous one, with each distinct stack folded. Three dumps of 300,000 threads with 20 frames each, 1 GB in all, took `triage` 8 s and 0.7 GB when they had 100 distinct stacks, and 32 s and 5.4 GB when no two stacks were alike. The layout has no size limits, so set `MaxMemory` if uploads come from strangers.
+A Reader keeps the current dump and the previous one, with each distinct stack folded, and the previous report's blockers. Three dumps of 300,000 threads with 20 frames each, 1 GB in all, took `triage` 8 s and 0.7 GB when they had 100 distinct stacks, and 32 s and 5.4 GB when no two stacks were alike. The layout has no size limits, so set `MaxMemory` if uploads come from strangers.
 
 ## The layout
 
@@ -109,9 +120,34 @@ A state is `running`, `blocked` (on a lock, a disk or the network) or `idle` (as
 | `Groups` | Each distinct stack, with its threads. |
 | `Waits` | Each waiting thread, its lock and the lock's owner, which is `known`, `unknown` or `several`. |
 | `Deadlocks` | Each cycle of waits, through locks that have one owner. A thread that waits for its own lock is a cycle. |
-| `Blockers` | What the chains of waits end at, with the threads that each holds up, and the worst first. |
+| `Blockers` | What the chains of waits end at, with the threads that each holds up, and the worst first. Each also has `Continues`, `Dumps`, `Trend` and `SteadyFrames`, as below. |
+| `Cleared` | The previous report's blockers that have cleared, by their rising indexes in its `Blockers`. |
 | `Main` | The chain that the main thread waits behind, and the threads that wait behind it. |
 | `Stuck` | The threads whose id, name, state, stack and locks are the same as in the previous dump. One that is idle or has no frames is left out, unless it waits for a lock or holds one that is waited for. |
+
+## Following blockers
+
+A blocker **continues** one in the Reader's previous report, even across uploads, when both are:
+
+- one thread, cut off or not, with the same id, which is the known owner of the same waited-for lock in both dumps;
+- deadlocks of the same ids, each waiting for the same lock as before;
+- the unknown owner of the same lock; or
+- several holders of the same lock.
+
+`Continues` is that one's index, and `Dumps` is how many reports in a row have had the blocker, counting this one. Its `Trend` is the first of these that fits:
+
+| Trend | When |
+|-|-|
+| `frozen` | It continues, blames at least one thread, and all that it blames are stuck. |
+| `busy` | It continues, and a thread that it blames is whole in both dumps and has changed its name, state, stack or locks. |
+| `lasting` | It continues. |
+| `handed_over` | It is one thread, and is the known owner of a waited-for lock that was waited for, with another known owner, in the previous report. |
+| `new` | There is a previous dump, and neither it nor this one is cut short. |
+| `unsure` | Otherwise. |
+
+**Steady frames** show which call a spinning thread never leaves. For a blocker that is one thread, `SteadyFrames` is how many outermost frames its stacks have in common, over all its reports in a row, leaving out cut-off stacks. It may be 0, and is absent unless this stack and an earlier one are whole.
+
+A blocker of the previous report has **cleared** when this dump isn't cut short, nothing continues it, and no thread that it held up still waits for the lock that it waited for then, going by id.
 
 ## Limits
 
@@ -121,6 +157,8 @@ A state is `running`, `blocked` (on a lock, a disk or the network) or `idle` (as
 - **The previous dump is the last one that was reported.** A dump whose `dump` line is damaged is skipped, so a thread that moved in it and came back appears stuck.
 - **A clash drops the threads in doubt,** even if they were really from one dump and deadlocked.
 - **`end` has no label or count, so lost text may go unnoticed.** If an app is killed in the middle of a line and then appends its next dump, and nothing clashes, the two are read as one and may show a false deadlock. An app that restarts should begin a new upload.
+- **A trend compares just the last two dumps,** while `Dumps` counts the blocker's whole run. So one that is `frozen` for 3 dumps may have been `busy` in the second.
+- **A blocker can end without clearing,** as when its lock changes hands, or it is missing from a cut dump. Later reports don't mention it.
 
 ## What's proved, and what's tested
 
@@ -143,12 +181,18 @@ The proofs cover the Stet library, from the bytes that it is given to the events
 - The main thread's chain begins at it, each step is a real wait, and it neither repeats nor stops early. Its blocker is the one that holds it up, and the threads behind it are exactly those whose waits lead to it.
 - The stuck threads are exactly those that the table above describes. Each count is the number of reports in a row, from this Reader, that show the thread whole and unchanged.
 
+**What a report says about earlier ones**
+
+- A blocker that is said to continue another does so by the rules above, and one that isn't has none to continue. Its count of dumps is one more than that one's, or else 1.
+- Each blocker's trend and steady frames, and the list of those that cleared, are exactly as described above.
+- A blocker is never frozen if a thread that it blames has moved since the previous dump, and never cleared while a thread that it held up still waits for the same lock. A cut dump has no new or cleared blocker.
+
 It is also proved that reading always finishes and never panics, short of 2^63 lines or dumps.
 
 **Where the proofs stop**
 
-- They rest on Stet's standard library, and on the rules as they are written out in [core/meaning.stet](core/meaning.stet), [written.stet](core/written.stet), [transcript.stet](core/transcript.stet), [stillness.stet](core/stillness.stet) and beside the code. Tests check those against examples, and against a slow model on generated uploads that are cut at any byte.
+- They rest on Stet's standard library, and on the rules as they are written out in [core/meaning.stet](core/meaning.stet), [written.stet](core/written.stet), [transcript.stet](core/transcript.stet), [stillness.stet](core/stillness.stet), [continuity.stet](core/continuity.stet) and beside the code. Tests check those against examples, and against slow models on generated uploads that may be cut short.
 - A dump is what the text says it is. If text is lost from the middle of an upload, and no bad line shows it, two dumps or two threads are read as one, and may show a deadlock that never existed. It is only tested that when one loss does cause a bad line, nothing false is reported.
-- They say nothing of how much time or memory a call takes. Tests check that time and output stay in proportion to uploads of many shapes. Memory is checked as the library runs. If it runs out, Go gets an error and that Reader is closed.
+- They say nothing of how much time or memory a call takes. Tests check that time and output stay in proportion to uploads of many shapes, and that memory doesn't grow with the number of dumps. Memory is checked as the library runs. If it runs out, Go gets an error and that Reader is closed.
 
-**Only tested:** the order of groups, and of blockers that hold up equally many; the JSON and Go code that carry events to a caller, including concurrent callers and the memory limit; and `triage`. The order of deadlocks, and which thread of a cycle comes first, are checked only by examples.
+**Only tested:** the order of groups, and of blockers that hold up equally many; that a blocker never has two that it could continue; the JSON and Go code that carry events to a caller, including concurrent callers and the memory limit; and `triage`. The order of deadlocks, and which thread of a cycle comes first, are checked only by examples.
