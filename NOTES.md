@@ -1,7 +1,7 @@
 # Notes
 
 ## Open questions
-None. The owner settled the earlier ones, and README.md gives the answers under "Limits".
+- Should a thread still be the likely owner if the cut dump shows it whole and without the lock, or even waiting for it? The ticket makes no exception, so it is. That isn't blame under rule 3, since the owner stays unknown and the blocker's threads stay empty.
 
 ## Rules that must always hold
 1. A deadlock is reported only when every wait in its cycle appears in the same dump, and no such cycle is missed if each of its locks has one holder.
@@ -15,6 +15,8 @@ None. The owner settled the earlier ones, and README.md gives the answers under 
 9. A blocker is never frozen if a thread that it blames has moved since the previous dump.
 10. A blocker is never cleared while a thread that it held up still waits for the same lock.
 11. A dump that is cut short never has a new or a cleared blocker.
+12. A dump that isn't cut short never has a likely owner.
+13. A likely owner was the lock's only holder in the report that is said to have seen it.
 
 ## Other rules
 - Threads are grouped by their frames alone, compared byte for byte. Their states, names and locks play no part.
@@ -26,3 +28,6 @@ None. The owner settled the earlier ones, and README.md gives the answers under 
 - Groups are in the order that they first appear. Blockers that hold up equally many are in the order of their first waiter.
 - A thread's locks have changed if it holds different ones, or waits for a different one. Either makes a blocker that continues and blames it `busy`.
 - triage's lines for stuck threads are in the order of each line's first thread, and give the stack's innermost frame.
+- A likely owner has the name that it had when it was seen with the lock.
+- A likely owner's id and name are shortened to 200 characters, to keep rule 7. Its index in the report that saw it is exact.
+- triage's `cleared` line doesn't name a likely owner.
