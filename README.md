@@ -158,6 +158,7 @@ A blocker of the previous report has **cleared** when this dump isn't cut short,
 - **A clash drops the threads in doubt,** even if they were really from one dump and deadlocked.
 - **`end` has no label or count, so lost text may go unnoticed.** If an app is killed in the middle of a line and then appends its next dump, and nothing clashes, the two are read as one and may show a false deadlock. An app that restarts should begin a new upload.
 - **A trend compares just the last two dumps,** while `Dumps` counts the blocker's whole run. So one that is `frozen` for 3 dumps may have been `busy` in the second.
+- **Several holders are `frozen` when those that remain are stuck,** even if another has just let go.
 - **A blocker can end without clearing,** as when its lock changes hands, or it is missing from a cut dump. Later reports don't mention it.
 
 ## What's proved, and what's tested

@@ -112,6 +112,14 @@ test "several holders are frozen only if all are stuck, and busy if any has chan
     == ["pool busy for 2 from 0", "x new for 1"]
 }
 
+test "several holders are frozen when those that remain are stuck, though another has let go" {
+  remaining = "{waiter};thread 2 running;holds pool;{owner}"
+  expect outline([
+    "{remaining};thread 4 running;holds pool;end",
+    "{remaining};thread 4 running;end",
+  ]) == ["pool frozen for 2 from 0"]
+}
+
 test "a lock is handed over from the middle of a chain, and in a cut dump" {
   chained = "{waiter};thread 2 blocked;holds pool;waits x;end"
   expect outline([chained, dump_a]) == ["3 handed_over for 1"]
