@@ -27,6 +27,7 @@ pub type Holder = locks.Holder
 pub type Blocker = blockers.Blocker
 pub type Cause = blockers.Cause
 pub type Trend = blockers.Trend
+pub type LikelyOwner = blockers.LikelyOwner
 pub type MainThread = main_thread.MainThread
 pub type Stuck = history.Stuck
 pub type Problem = layout.Problem

@@ -23,6 +23,12 @@ pub type Trend =
   | new          // This dump and the previous are both whole.
   | unsure
 
+// A thread that was a lock's only holder in an earlier report.
+pub data LikelyOwner {
+  dumps_ago: Int,  // This is 1 for the previous report.
+  thread: Size,    // This is a position in that report's threads, and not in this one's.
+}
+
 pub data Blocker {
   cause: Cause,
   threads: List<Size>,       // These are to blame. There are none if the owner is unknown.
@@ -37,6 +43,9 @@ pub data Blocker {
   // For one thread, its whole stacks in those reports share this many outermost frames. It's none
   // unless this stack and an earlier one are whole.
   steady_frames: Size? = none,
+
+  // Only an unknown owner in a dump that's cut short can have one.
+  likely_owner: LikelyOwner? = none,
 }
 
 pub Blocker is Json

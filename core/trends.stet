@@ -2,7 +2,7 @@
 
 part trends_lemmas
 
-import ./blockers { Blocker, Trend }
+import ./blockers { Blocker, LikelyOwner, Trend }
 import ./chains
 import ./continuity {
   Reported, has_wait, have_same_waits, last_of, one_thread, owns_wanted, stacks_of, whole_stack,
@@ -62,6 +62,13 @@ pub fn Trail.follow(
   owners = locks.known_owners(waits)
   prove are_owners(dump, owners)
 
+  // These are of every lock, since nobody need have been waiting for it then.
+  earlier_holders = if is_cut_short and found.any(blocker => blocker.cause == :unknown_owner) {
+    locks.find_holders(previous.threads)
+  } else {
+    Map<Text, List<Size>>()
+  }
+
   var followed = List<Blocker>(), common = List<Common?>()
   for done, blocker in found {
     invariant blockers.are_alike(found[..done], followed) and common.size == done
@@ -85,7 +92,13 @@ pub fn Trail.follow(
     prove trend == continuity.trend_of(seen, latest, is_cut_short, Blocker { ..blocker, continues })
     (frames, steady_frames) = @compare_stacks(seen, previous, dump, blocker, continues)
     common.push(frames)
-    followed.push(Blocker { ..blocker, continues, dumps, trend, steady_frames })
+    likely_owner = if is_cut_short and blocker.cause == :unknown_owner {
+      @find_likely_owner(earlier_holders, blocker, continues)
+    } else {
+      none
+    }
+
+    followed.push(Blocker { ..blocker, continues, dumps, trend, steady_frames, likely_owner })
   }
 
   Trail { is_whole: not is_cut_short, blockers: followed, common, owners }
@@ -251,4 +264,20 @@ fn Trail.compare_stacks(
   }
 
   (steady.first(stack), none)
+}
+
+fn Trail.find_likely_owner(
+  self,
+  earlier_holders: Map<Text, List<Size>>,
+  blocker: Blocker,
+  continues: Size?,
+) -> LikelyOwner? {
+  proved require if continues is some(at) { at < @blockers.size }
+
+  if earlier_holders.get(try blocker.lock) is some([thread]) {
+    return LikelyOwner { dumps_ago: 1, thread }
+  }
+
+  was = try @blockers[try continues].likely_owner
+  LikelyOwner { ..was, dumps_ago: one_more(was.dumps_ago) }
 }
