@@ -1,7 +1,7 @@
 // Checks how blockers are followed against a slow model of README.md's rules. The model reads only
 // the parts of each report that model.tests checks.
 
-import threaddump { Blocker, Report, Stack, Thread, Trend }
+import threaddump { Blocker, LikelyOwner, Report, Stack, Thread, Trend }
 import ./helpers { reports_on }
 
 // A blocker with its report, so that its threads can be looked up.
@@ -101,6 +101,21 @@ fn Sighting.has_cleared_in(self, report: Report) -> Bool {
     })
 }
 
+fn Sighting.likely_owner_after(self, earlier: [Report]) -> LikelyOwner? {
+  if not @report.is_cut_short or @blocker.cause != :unknown_owner { return none }
+
+  (previous, lock) = (try earlier.last(), try @blocker.lock)
+  if previous.threads.count(thread => thread.holds.has(lock)) == 1 {
+    thread = try previous.threads.find_where(each => each.holds.has(lock))
+    return LikelyOwner { dumps_ago: 1, thread }
+  }
+
+  before = sightings(previous)
+  was = try before.first_where(each => @continues(each))
+  owner = try was.likely_owner_after(earlier[..earlier.size - 1])
+  LikelyOwner { ..owner, dumps_ago: owner.dumps_ago + 1 }
+}
+
 fn expect_followed(reports: [Report]) {
   for at, report in reports {
     earlier = reports[..at]
@@ -112,6 +127,7 @@ fn expect_followed(reports: [Report]) {
       expect now.blocker.continues == before.find_where(was => now.continues(was))
       expect now.blocker.dumps == run.size
       expect now.blocker.steady_frames == steady_frames_of(run)
+      expect now.blocker.likely_owner == now.likely_owner_after(earlier)
       expect now.blocker.trend == if at == 0 { :unsure } else { now.trend_after(reports[at - 1]) }
     }
   }
@@ -203,5 +219,25 @@ test "blockers agree with the model for every two ways that three threads can wa
       "{lines_of(samples[..3]).join(";")};end",
       "{lines_of(samples[3..].reversed()).join(";")};end",
     ]))
+  }
+}
+
+// Generated runs seldom have several cut dumps in a row, which is when a likely owner is carried
+// on.
+test "blockers agree with the model for every four dumps of one lock, whole or cut" {
+  waiter = "thread 1 blocked;waits a"
+  bodies: List<Text> = [
+    "thread 1 running",
+    waiter,
+    "thread 2 running first;holds a",
+    "{waiter};thread 3 running second;holds a",
+    "thread 3 running;holds a;thread 2 running;holds a;{waiter}",
+  ]
+
+  choices = bodies + bodies.map(body => "{body};end")
+  for code in 0..choices.size.pow(4) {
+    expect_followed(
+      reports_on(List.filled_by(4, at => copy choices[code / choices.size.pow(at) % choices.size]))
+    )
   }
 }
