@@ -27,6 +27,10 @@ pub type Trend =
 pub data LikelyOwner {
   dumps_ago: Int,  // This is 1 for the previous report.
   thread: Size,    // This is a position in that report's threads, and not in this one's.
+
+  // These are as that report had them, but after 200 characters the rest is replaced by "…".
+  id: Text,
+  name: Text,
 }
 
 pub data Blocker {

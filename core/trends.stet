@@ -93,7 +93,7 @@ pub fn Trail.follow(
     (frames, steady_frames) = @compare_stacks(seen, previous, dump, blocker, continues)
     common.push(frames)
     likely_owner = if is_cut_short and blocker.cause == :unknown_owner {
-      @find_likely_owner(earlier_holders, blocker, continues)
+      @find_likely_owner(previous, earlier_holders, blocker, continues)
     } else {
       none
     }
@@ -268,6 +268,7 @@ fn Trail.compare_stacks(
 
 fn Trail.find_likely_owner(
   self,
+  previous: Dump,
   earlier_holders: Map<Text, List<Size>>,
   blocker: Blocker,
   continues: Size?,
@@ -275,9 +276,17 @@ fn Trail.find_likely_owner(
   proved require if continues is some(at) { at < @blockers.size }
 
   if earlier_holders.get(try blocker.lock) is some([thread]) {
-    return LikelyOwner { dumps_ago: 1, thread }
+    holder = previous.threads[thread]
+    return LikelyOwner { dumps_ago: 1, thread, id: shorten(holder.id), name: shorten(holder.name) }
   }
 
   was = try @blockers[try continues].likely_owner
   LikelyOwner { ..was, dumps_ago: one_more(was.dumps_ago) }
+}
+
+// A likely owner is repeated for each of its locks and in each cut dump that follows, so a very
+// long id or name would make the reports far larger than the upload.
+fn shorten(text: Str) -> Text {
+  start = text.first_chars(200)
+  if start.size < text.size { start + "…" } else { text }
 }

@@ -1,5 +1,6 @@
 // Names the likely owner of a lock in a cut dump. A semicolon stands for a line break.
 
+import threaddump { LikelyOwner }
 import ./helpers { events_of, reports_on }
 
 const waiter = "thread 1 blocked ui;main;waits pool"
@@ -19,8 +20,9 @@ fn likely_owners(dumps: [Text]) -> List<Text> {
       }
 
       if blocker.likely_owner is some(owner) and blocker.lock is some(lock) {
-        id = reports[at - owner.dumps_ago].threads[owner.thread].id
-        lines.push("{at + 1}: {lock} by #{id}, {owner.dumps_ago} ago")
+        seen = reports[at - owner.dumps_ago].threads[owner.thread]
+        expect owner.id == seen.id and owner.name == seen.name
+        lines.push("{at + 1}: {lock} by #{owner.id}, {owner.dumps_ago} ago")
       }
     }
   }
@@ -83,6 +85,18 @@ test "each blocker keeps its own likely owner when their order changes" {
   other = "thread 4 blocked;waits db"
   expect likely_owners([first, "{waiter};{other}", "{other};{waiter}"])
     == ["2: pool by #3, 1 ago", "2: db by #2, 1 ago", "3: db by #2, 2 ago", "3: pool by #3, 2 ago"]
+}
+
+test "a likely owner has the name that it was seen with" {
+  report = reports_on([dump_a, "{waiter};thread 3 running renamed"])[1]
+  expect report.blockers[0].likely_owner?.name == "evictor"
+}
+
+test "an id or a name is shortened only if it has over 200 characters" {
+  full = each("x", "é", "🧵").repeat(200)
+  dumps: List<Text> = ["thread 1 idle;thread {full}1 running {full};holds pool;end", dump_b, dump_b]
+  expect reports_on(dumps)[2].blockers[0].likely_owner
+    == LikelyOwner { dumps_ago: 2, thread: 1, id: "{full}…", name: full }
 }
 
 // NOTES.md has this as an open question.

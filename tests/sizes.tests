@@ -1,6 +1,6 @@
 // Generated inputs are small, so these dumps are written by hand to be as large as real ones.
 
-import threaddump { Stack, State, Stuck, Thread }
+import threaddump { LikelyOwner, Stack, State, Stuck, Thread }
 import ./helpers { events_of, report_of, reports_of, reports_on }
 
 // A line for each number below the count. A semicolon stands for a line break.
@@ -121,4 +121,19 @@ test "a large thread doesn't slow down the blockers of its many locks" {
   expect reports[1].blockers.all(blocker => blocker.trend == :frozen)
   expect reports[2].blockers[0].trend == if is_shared { :lasting } else { :handed_over }
   expect reports[3].cleared.size == if is_shared { 20_000 } else { 1 }
+}
+
+// The same goes for copying its id and name, or finding the holders, for each lock or cut dump.
+test "a large thread doesn't slow down the blockers that have it as their likely owner" {
+  long = "x".repeat(8_000_000)
+  holds = numbered(20_000, n => "holds l{n}")
+  waiters = numbered(20_000, n => "thread {n} blocked;waits l{n}")
+  upload = "dump;thread {long} running {long};{holds};end;dump;{waiters};"
+    + "dump;thread 1 blocked;waits l0;".repeat(20_000)
+
+  reports = reports_of(upload.replace(";", "\n"))
+  expect reports[1].blockers.count(blocker => blocker.likely_owner?.dumps_ago == 1) == 20_000
+  short = "{long[..200]}…"
+  expect reports[20_001].blockers[0].likely_owner
+    == LikelyOwner { dumps_ago: 20_001, thread: 0, id: short, name: short }
 }

@@ -107,7 +107,8 @@ fn Sighting.likely_owner_after(self, earlier: [Report]) -> LikelyOwner? {
   (previous, lock) = (try earlier.last(), try @blocker.lock)
   if previous.threads.count(thread => thread.holds.has(lock)) == 1 {
     thread = try previous.threads.find_where(each => each.holds.has(lock))
-    return LikelyOwner { dumps_ago: 1, thread }
+    holder = previous.threads[thread]
+    return LikelyOwner { dumps_ago: 1, thread, id: holder.id, name: holder.name }
   }
 
   before = sightings(previous)
