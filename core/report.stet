@@ -10,7 +10,7 @@ import ./locks { Wait }
 import ./main_thread { MainThread }
 import ./stillness { Snapshot, are_stuck }
 
-// Each thread that a report mentions is a position in its `threads`.
+// Each thread that a report mentions is a position in its `threads`, except for a likely owner.
 pub type Report {
   pub readonly label: Text,
   pub readonly is_cut_short: Bool,

@@ -190,6 +190,22 @@ func TestBlockersAreFollowedAcrossUploads(t *testing.T) {
 	expectEqual(t, upload(t, reader, "dump;end;")[0].Report.Cleared, []int{})
 }
 
+func TestALikelyOwnerIsKeptAcrossUploads(t *testing.T) {
+	reader := open(t, Options{})
+	const cut = "dump;thread 1 blocked ui;main;waits pool;"
+	upload(t, reader, cut+"thread 3 running evictor;holds pool;end;")
+	want := firstSeen(CauseUnknownOwner, []int{}, "pool", []int{0})
+	want.LikelyOwner = &LikelyOwner{DumpsAgo: 1, Thread: 1, ID: "3", Name: "evictor"}
+	expectEqual(t, upload(t, reader, cut)[0].Report.Blockers, []Blocker{want})
+
+	zero := 0
+	want.Continues, want.Dumps, want.Trend, want.LikelyOwner.DumpsAgo = &zero, 2, TrendLasting, 2
+	expectEqual(t, upload(t, reader, cut)[0].Report.Blockers, []Blocker{want})
+
+	want.Dumps, want.LikelyOwner = 3, nil
+	expectEqual(t, upload(t, reader, cut+"end;")[0].Report.Blockers, []Blocker{want})
+}
+
 func TestEveryTrendReachesGo(t *testing.T) {
 	const waiter, owner = "dump;thread 1 blocked;waits a;", "thread 2 running;holds a;"
 	var trends []Trend
@@ -244,6 +260,20 @@ func TestMemoryDoesNotGrowWhileABlockerContinues(t *testing.T) {
 		}
 		if i%3 != 0 {
 			expectEqual(t, events[len(events)-1].Report.Blockers[0].Dumps, i+1)
+		}
+	}
+}
+
+func TestMemoryDoesNotGrowWhileALikelyOwnerIsKept(t *testing.T) {
+	reader := open(t, Options{MaxMemory: 1 << 20})
+	upload(t, reader, "dump;thread 2 running evictor;holds a;end;dump;thread 1 blocked;waits a;")
+	for i := range 20_000 {
+		events, err := reader.Push([]byte("dump\nthread 1 blocked\nwaits a\n"))
+		if err != nil {
+			t.Fatal(i, err)
+		}
+		if i > 0 {
+			expectEqual(t, events[0].Report.Blockers[0].LikelyOwner.DumpsAgo, i+1)
 		}
 	}
 }

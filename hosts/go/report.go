@@ -16,7 +16,7 @@ type BadLine struct {
 }
 
 // A Report is what was found in one dump. Each thread that it mentions is an
-// index into Threads.
+// index into Threads, except for a LikelyOwner.
 type Report struct {
 	Label      string   `json:"label"`
 	IsCutShort bool     `json:"is_cut_short"`
@@ -118,6 +118,22 @@ type Blocker struct {
 	// frames its whole stacks have in common, over all those reports, and may be
 	// 0. It is nil unless this stack and an earlier one are whole.
 	SteadyFrames *int `json:"steady_frames,omitempty"`
+
+	// LikelyOwner is nil unless the dump is cut short, the cause is
+	// CauseUnknownOwner, and either one thread alone held the lock in the
+	// previous report or the blocker continues one that had a likely owner.
+	LikelyOwner *LikelyOwner `json:"likely_owner,omitempty"`
+}
+
+// A LikelyOwner is a thread that was a lock's only holder in an earlier report.
+type LikelyOwner struct {
+	DumpsAgo int `json:"dumps_ago"` // 1 for the Reader's previous report
+	Thread   int `json:"thread"`    // an index into that report's Threads, and not this one's
+
+	// ID and Name are as that report had them, but after 200 characters the rest
+	// is replaced by "…".
+	ID   string `json:"id"`
+	Name string `json:"name"`
 }
 
 // Trend says how a blocker compares with the previous report. A blocker has the
