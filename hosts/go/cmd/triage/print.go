@@ -52,7 +52,8 @@ func (p printer) printMain() {
 		return
 	}
 	if p.Main.Blocker != nil {
-		p.line("  main thread held up by %s", p.describe(p.Blockers[*p.Main.Blocker]))
+		blocker := p.Blockers[*p.Main.Blocker]
+		p.line("  main thread held up by %s%s", p.describe(blocker), likelyOwner(blocker))
 		p.printWaits(p.Main.Chain)
 	}
 	if len(p.Main.WaitingBehind) > 0 {
@@ -83,7 +84,8 @@ func (p printer) printBlockers() []pastBlocker {
 			}
 		}
 		description, heldUp := p.describe(blocker), len(blocker.HeldUp)
-		p.line("  %s held up by %s (%s; %d of them stuck)", count(heldUp), description, p.trend(blocker), stuck)
+		p.line("  %s held up by %s%s (%s; %d of them stuck)",
+			count(heldUp), description, likelyOwner(blocker), p.trend(blocker), stuck)
 		printed = append(printed, pastBlocker{description, heldUp})
 
 		if blocker.Cause == threaddump.CauseThread || blocker.Cause == threaddump.CauseCutOffThread {
@@ -173,8 +175,26 @@ func (p printer) describe(blocker threaddump.Blocker) string {
 	}
 }
 
+// likelyOwner isn't part of a blocker's description, which is printed again when
+// it clears. By then the count of dumps would be wrong.
+func likelyOwner(blocker threaddump.Blocker) string {
+	owner := blocker.LikelyOwner
+	if owner == nil {
+		return ""
+	}
+	ago := "1 dump"
+	if owner.DumpsAgo != 1 {
+		ago = fmt.Sprintf("%d dumps", owner.DumpsAgo)
+	}
+	return fmt.Sprintf(", likely %s, seen %s ago", nameWithID(owner.Name, owner.ID), ago)
+}
+
 func (p printer) name(thread int) string {
-	return strings.TrimSpace(shorten(p.Threads[thread].Name) + " #" + shorten(p.Threads[thread].ID))
+	return nameWithID(p.Threads[thread].Name, p.Threads[thread].ID)
+}
+
+func nameWithID(name, id string) string {
+	return strings.TrimSpace(shorten(name) + " #" + shorten(id))
 }
 
 // A thread is named once for each lock that it shares, so a very long name or
