@@ -38,3 +38,17 @@ test "$(grep -c '200000 threads held up by the deadlock' "$work/out")" = 2
 grep -qF '(lasting for 2 dumps; held up 200000 before; 199999 of them stuck)' "$work/out"
 test "$(grep -c 'stuck for' "$work/out")" = 0
 test "$(grep -c 'stack of 2000 threads' "$work/out")" = 199
+
+# 50,000 locks, each with a waiter and an owner. The second and third dumps stop before the owners.
+awk -v locks=50000 'BEGIN {
+  for (dump = 1; dump <= 3; dump++) {
+    print "dump " dump
+    for (l = 0; l < locks; l++) print "thread w" l " blocked\nwaits l" l
+    if (dump > 1) continue
+    for (l = 0; l < locks; l++) print "thread " l " running owner\nholds l" l
+    print "end"
+  }
+}' | "$work/triage" > "$work/out"
+test "$(grep -c 'likely owner #[0-9]*, seen 1 dump ago' "$work/out")" = 50000
+test "$(grep -c 'likely owner #[0-9]*, seen 2 dumps ago' "$work/out")" = 50000
+grep -qF 'the unknown owner of l49999, likely owner #49999, seen 2 dumps ago' "$work/out"

@@ -26,12 +26,19 @@ var crowds = map[string]struct{ hub, member string }{
 	"shared locks": {"holds lTHIS;", "holds lTHIS;waits lTHIS;"},
 }
 
+// These are the ways that cut dumps can repeat one likely owner.
+var cutWaiters = map[string]string{
+	"a lock each": "thread THIS blocked;waits lTHIS;",
+	"a dump each": "thread THIS blocked;waits l0;dump;",
+}
+
 // A shape writes an upload with long texts of one size, and a crowd of another.
 type shape func(textSize, crowdSize int) string
 
 // forEachShape pairs each hub with each crowd. An upload has its dump twice, so
 // that the two are compared as well, and then an empty one that clears its
-// blockers.
+// blockers. The last shapes are of cut dumps that have lost the hub, so that it is
+// their likely owner.
 func forEachShape(t *testing.T, test func(*testing.T, shape)) {
 	for hubName, hub := range hubs {
 		for crowdName, crowd := range crowds {
@@ -41,12 +48,23 @@ func forEachShape(t *testing.T, test func(*testing.T, shape)) {
 						numbered(crowdSize, "thread THIS blocked;at f;"+crowd.member) +
 						"thread LONG blocked LONG;main;at LONG;holds l0;" +
 						numbered(crowdSize, crowd.hub) + hub + "end;"
-					long := strings.Repeat("x", textSize)
-					return strings.NewReplacer(";", "\n", "LONG", long).Replace(dump + dump + "dump;end;")
+					return expand(textSize, dump+dump+"dump;end;")
 				})
 			})
 		}
 	}
+	for name, waiter := range cutWaiters {
+		t.Run("likely owner/"+name, func(t *testing.T) {
+			test(t, func(textSize, crowdSize int) string {
+				return expand(textSize, "dump LONG;thread LONG running LONG;at LONG;"+
+					numbered(crowdSize, "holds lTHIS;")+"end;dump;"+numbered(crowdSize, waiter))
+			})
+		})
+	}
+}
+
+func expand(textSize int, upload string) string {
+	return strings.NewReplacer(";", "\n", "LONG", strings.Repeat("x", textSize)).Replace(upload)
 }
 
 func numbered(count int, lines string) string {
@@ -75,4 +93,21 @@ func TestOutputIsInProportionToTheUpload(t *testing.T) {
 			}
 		}
 	})
+}
+
+func TestACutDumpsOutputDoesNotGrowWithItsLikelyOwnersName(t *testing.T) {
+	upload := "dump;thread LONG running LONG;holds pool;end;" + cutDump + cutDump
+	for _, asJSON := range []bool{false, true} {
+		cutDumpsFor := func(textSize int) string {
+			out := outputFor(t, asJSON, expand(textSize, upload))
+			_, rest, found := strings.Cut(out, "likely")
+			if !found {
+				t.Fatal(out)
+			}
+			return rest
+		}
+		if short, long := cutDumpsFor(201), cutDumpsFor(50_000); short != long {
+			t.Errorf("printed %d bytes for a long name, and %d for a shorter one", len(long), len(short))
+		}
+	}
 }
