@@ -1,7 +1,7 @@
 // How blockers are followed from report to report, by the rules in README.md. Trail is proved to
 // agree with this, so it mustn't share any of Trail's helpers.
 
-import ./blockers { Blocker, Trend }
+import ./blockers { Blocker, LikelyOwner, Trend }
 import ./chains
 import ./dump { Stack, Thread }
 import ./locks
@@ -164,6 +164,46 @@ pub spec fn is_steady_count(before: [Stack], now: [Stack], steady_frames: Size?)
   }
 }
 
+// It's all of a text of up to 200 characters, or else the first 200 and an ellipsis.
+pub spec fn is_shortened(shown: Str, text: Str) -> Bool {
+  opaque
+  if text.char_count() <= 200 { return shown == text }
+  shown.bytes.strip_suffix("…") is some(start)
+    and text.bytes.starts_with(start)
+    and start.char_count() == 200
+}
+
+// The dump has this thread, with this id and name, as the lock's only holder.
+pub spec fn held_alone(dump: Snapshot, owner: LikelyOwner, lock: Str) -> Bool {
+  locks.is_only_holder(dump.threads, owner.thread, lock)
+    and is_shortened(owner.id, dump.threads[owner.thread].id)
+    and is_shortened(owner.name, dump.threads[owner.thread].name)
+}
+
+// This is the likely owner for a blocker that is an unknown owner in a cut dump.
+pub spec fn is_likely_owner(
+  previous: Reported,
+  lock: Text?,
+  link: Size?,
+  owner: LikelyOwner?,
+) -> Bool {
+  opaque
+  held = lock else return owner is none
+  if any at: Size { locks.is_only_holder(previous.dump.threads, at, held) } {
+    return owner is some(now) and now.dumps_ago == 1 and held_alone(previous.dump, now, held)
+  }
+
+  if link is some(at) and previous.blockers.get(at)?.likely_owner is some(was) {
+    return owner is some(now)
+      and now.dumps_ago == was.dumps_ago + 1
+      and now.thread == was.thread
+      and now.id == was.id
+      and now.name == was.name
+  }
+
+  owner is none
+}
+
 // All that the blocker says about earlier reports is right.
 pub spec fn is_followed(
   earlier: [Reported],
@@ -180,6 +220,11 @@ pub spec fn is_followed(
       whole_stack(latest, blocker),
       blocker.steady_frames,
     )
+    and (if is_cut_short and blocker.cause == :unknown_owner {
+      is_likely_owner(previous, blocker.lock, blocker.continues, blocker.likely_owner)
+    } else {
+      blocker.likely_owner is none
+    })
     and blocker.dumps
       == if blocker.continues is some(at) { previous.blockers[at].dumps + 1 } else { 1 }
 }
@@ -244,4 +289,14 @@ pub proof fn cleared_holds_nobody_up(
 pub proof fn cut_dump_has_no_news(earlier: [Reported], latest: Reported, cleared: [Size]) {
   require are_followed(earlier, latest, cleared), latest.is_cut_short
   claim cleared.size == 0 and every blocker in latest.blockers { blocker.trend != :new }
+}
+
+// A whole dump would show the owner, so nobody is suggested.
+pub proof fn whole_dump_has_no_likely_owner(
+  earlier: [Reported],
+  latest: Reported,
+  cleared: [Size],
+) {
+  require are_followed(earlier, latest, cleared), not latest.is_cut_short
+  claim every blocker in latest.blockers { blocker.likely_owner is none }
 }

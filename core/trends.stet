@@ -274,6 +274,8 @@ fn Trail.find_likely_owner(
   continues: Size?,
 ) -> LikelyOwner? {
   proved require if continues is some(at) { at < @blockers.size }
+  proved require locks.are_holders(previous.threads, earlier_holders)
+  claim continuity.is_likely_owner(@reported(previous), blocker.lock, continues, result)
 
   if earlier_holders.get(try blocker.lock) is some([thread]) {
     holder = previous.threads[thread]
@@ -287,6 +289,8 @@ fn Trail.find_likely_owner(
 // A likely owner is repeated for each of its locks and in each cut dump that follows, so a very
 // long id or name would make the reports far larger than the upload.
 fn shorten(text: Str) -> Text {
+  claim continuity.is_shortened(result, text)
+
   start = text.first_chars(200)
   if start.size < text.size { start + "…" } else { text }
 }
