@@ -204,6 +204,14 @@ pub spec fn is_likely_owner(
   owner is none
 }
 
+// Whatever the rule above says, the report that is said to have seen a likely owner bears it out.
+pub spec fn was_seen(earlier: [Reported], lock: Text?, likely_owner: LikelyOwner?) -> Bool {
+  owner = likely_owner else return true
+  lock is some(held)
+    and 1 <= owner.dumps_ago <= earlier.size
+    and held_alone(earlier[earlier.size - owner.dumps_ago].dump, owner, held)
+}
+
 // All that the blocker says about earlier reports is right.
 pub spec fn is_followed(
   earlier: [Reported],
@@ -225,6 +233,7 @@ pub spec fn is_followed(
     } else {
       blocker.likely_owner is none
     })
+    and was_seen(earlier, blocker.lock, blocker.likely_owner)
     and blocker.dumps
       == if blocker.continues is some(at) { previous.blockers[at].dumps + 1 } else { 1 }
 }

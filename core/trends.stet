@@ -93,7 +93,7 @@ pub fn Trail.follow(
     (frames, steady_frames) = @compare_stacks(seen, previous, dump, blocker, continues)
     common.push(frames)
     likely_owner = if is_cut_short and blocker.cause == :unknown_owner {
-      @find_likely_owner(previous, earlier_holders, blocker, continues)
+      @find_likely_owner(seen, previous, earlier_holders, blocker, continues)
     } else {
       none
     }
@@ -268,13 +268,19 @@ fn Trail.compare_stacks(
 
 fn Trail.find_likely_owner(
   self,
+  seen: ProofOnly<List<Reported>>,
   previous: Dump,
   earlier_holders: Map<Text, List<Size>>,
   blocker: Blocker,
   continues: Size?,
 ) -> LikelyOwner? {
-  proved require if continues is some(at) { at < @blockers.size }
-  proved require locks.are_holders(previous.threads, earlier_holders)
+  proved require @is_left_by(seen, previous)
+    and locks.are_holders(previous.threads, earlier_holders)
+  proved require if continues is some(at) {
+    at < @blockers.size and @blockers[at].lock == blocker.lock
+  }
+
+  claim continuity.was_seen(seen, blocker.lock, result)
   claim continuity.is_likely_owner(@reported(previous), blocker.lock, continues, result)
 
   if earlier_holders.get(try blocker.lock) is some([thread]) {

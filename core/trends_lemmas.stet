@@ -37,8 +37,16 @@ spec fn Trail.reported(self, dump: Dump) -> Reported {
 
 // This is the trail of the last of these reports, whose dump this is.
 pub spec fn Trail.is_left_by(self, seen: [Reported], dump: Dump) -> Bool {
-  last_of(seen) == @reported(dump) and @describes(dump) and every at: Size {
+  last_of(seen) == @reported(dump) and @describes(dump) and were_seen(seen) and every at: Size {
     at >= @blockers.size or is_common(dump, @blockers[at], @common[at], stacks_of(seen, at))
+  }
+}
+
+// Each likely owner in the last of these reports is borne out by one of the others.
+spec fn were_seen(seen: [Reported]) -> Bool {
+  last = seen.last() else return true
+  every blocker in last.blockers {
+    continuity.was_seen(seen[..seen.size - 1], blocker.lock, blocker.likely_owner)
   }
 }
 
