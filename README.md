@@ -40,6 +40,12 @@ Over several dumps, a thread that spins with a lock looks like this:
 
 A blocker's line has its [trend](#following-blockers), and one that is a thread has its stack below. Stuck threads that wait for a lock are only counted there. The others get a line for each stack, with the smallest of their counts of dumps.
 
+If a dump is cut before a lock's owner, the blocker's line and the main thread's name the [likely owner](#likely-owners):
+
+```text
+  main thread held up by the unknown owner of pool, likely evictor #3, seen 1 dump ago
+```
+
 ## Call it from Go
 
 Point your module at hosts/go, with `go mod edit -require threaddump@v0.0.0 -replace threaddump=PATH/hosts/go`.
@@ -113,14 +119,14 @@ A state is `running`, `blocked` (on a lock, a disk or the network) or `idle` (as
 
 ## What a report has
 
-[hosts/go/report.go](hosts/go/report.go) has the types. A thread is always given by its index in `Threads`.
+[hosts/go/report.go](hosts/go/report.go) has the types. A thread is given by its index in `Threads`, unless it is a likely owner.
 
 | Field | What it has |
 |-|-|
 | `Groups` | Each distinct stack, with its threads. |
 | `Waits` | Each waiting thread, its lock and the lock's owner, which is `known`, `unknown` or `several`. |
 | `Deadlocks` | Each cycle of waits, through locks that have one owner. A thread that waits for its own lock is a cycle. |
-| `Blockers` | What the chains of waits end at, with the threads that each holds up, and the worst first. Each also has `Continues`, `Dumps`, `Trend` and `SteadyFrames`, as below. |
+| `Blockers` | What the chains of waits end at, with the threads that each holds up, and the worst first. Each also has `Continues`, `Dumps`, `Trend`, `SteadyFrames` and `LikelyOwner`, as below. |
 | `Cleared` | The previous report's blockers that have cleared, by their rising indexes in its `Blockers`. |
 | `Main` | The chain that the main thread waits behind, and the threads that wait behind it. |
 | `Stuck` | The threads whose id, name, state, stack and locks are the same as in the previous dump. One that is idle or has no frames is left out, unless it waits for a lock or holds one that is waited for. |
@@ -149,6 +155,16 @@ A blocker **continues** one in the Reader's previous report, even across uploads
 
 A blocker of the previous report has **cleared** when this dump isn't cut short, nothing continues it, and no thread that it held up still waits for the lock that it waited for then, going by id.
 
+## Likely owners
+
+In a dump that is cut short, a blocker that is the unknown owner of a lock has a `LikelyOwner`, even across uploads:
+
+- If exactly one thread, cut off or not, held that lock in the Reader's previous report, it is that thread, seen 1 dump ago. Nobody need have been waiting for the lock then.
+- If the blocker continues one that had a likely owner, it is the same thread, seen one more dump ago.
+- Otherwise there is none.
+
+In JSON it is `"likely_owner":{"dumps_ago":1,"thread":1,"id":"3","name":"evictor"}`. The id and name are those in the report that saw it, and `thread` is its index in **that** report. One thread may be repeated for many locks and dumps, so after 200 characters of an id or a name, the rest is replaced by `…`.
+
 ## Limits
 
 - **"Behind the main thread" means both directions:** the waits that hold it up, and the threads that queue up after it.
@@ -160,6 +176,7 @@ A blocker of the previous report has **cleared** when this dump isn't cut short,
 - **A trend compares just the last two dumps,** while `Dumps` counts the blocker's whole run. So one that is `frozen` for 3 dumps may have been `busy` in the second.
 - **Several holders are `frozen` when those that remain are stuck,** even if another has just let go.
 - **A blocker can end without clearing,** as when its lock changes hands, or it is missing from a cut dump. Later reports don't mention it.
+- **A likely owner may have let go since.** It is named even if the cut dump shows it whole and without the lock. And if the dump that saw it was cut too, a second holder may have been cut off.
 
 ## What's proved, and what's tested
 
@@ -187,6 +204,8 @@ The proofs cover the Stet library, from the bytes that it is given to the events
 - A blocker that is said to continue another does so by the rules above, and one that isn't has none to continue. Its count of dumps is one more than that one's, or else 1.
 - Each blocker's trend and steady frames, and the list of those that cleared, are exactly as described above.
 - A blocker is never frozen if a thread that it blames has moved since the previous dump, and never cleared while a thread that it held up still waits for the same lock. A cut dump has no new or cleared blocker.
+- A blocker has a likely owner exactly when the rules above give it one, with that thread's index, id and name and the right count of dumps.
+- A dump that isn't cut short never has a likely owner. A likely owner was the lock's only holder in the report that is said to have seen it.
 
 It is also proved that reading always finishes and never panics, short of 2^63 lines or dumps.
 
