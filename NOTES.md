@@ -28,6 +28,4 @@
 - Groups are in the order that they first appear. Blockers that hold up equally many are in the order of their first waiter.
 - A thread's locks have changed if it holds different ones, or waits for a different one. Either makes a blocker that continues and blames it `busy`.
 - triage's lines for stuck threads are in the order of each line's first thread, and give the stack's innermost frame.
-- A likely owner has the name that it had when it was seen with the lock.
-- A likely owner's id and name are shortened to 200 characters, to keep rule 7. Its index in the report that saw it is exact.
 - triage's `cleared` line doesn't name a likely owner.
