@@ -185,26 +185,26 @@ The proofs cover the Stet library, from the bytes that it is given to the events
 **From text to threads**
 
 - The dumps and bad lines that are reported, and each report's threads, depend on the text alone, however it was split into chunks.
-- Each `dump` line gives exactly one report. Its threads come from the unbroken run of lines that follows, up to the first `end`, `dump` or bad line. It is marked as cut short exactly when that run doesn't stop at an `end`.
+- Each whole `dump` line gives exactly one report. Its threads come from the unbroken run of lines that follows, up to the first `end`, `dump` or bad line. It is marked as cut short exactly when that run doesn't stop at an `end`.
 - A report has one thread for each `thread` line of that run, in order, with the id, state, name, frames and locks that were written. After a clash, it has just those before the thread with the first of the two lines. Only the last thread of a cut dump is marked as cut off, and no half line is used.
 - A line is bad exactly when the layout says so, as when an id repeats. It is reported with its number and problem, unless lines are already being skipped.
 
 **What a report says about those threads**
 
-- Group sizes add up exactly to the number of threads. Each thread is in one group, which has its stack. No group is empty, and no two have the same stack.
+- Group sizes add up exactly to the number of threads. Each thread is in one group, which has its stack. No group is empty, and no two have the same stack, though a cut-off stack counts as different from a whole one.
 - Every wait is listed once. Its owner is unknown exactly when no thread holds the lock, and a known owner is the lock's only holder.
 - Every wait in a reported deadlock is in that dump, for a lock that only the next thread holds. No such cycle is missed or listed twice.
 - Each blocker has the right cause, threads and lock, and lists exactly the threads whose waits lead to it. Each waiting thread is under one blocker, and the one that holds up the most comes first.
-- Every thread that a blocker blames holds a lock that one of its held-up threads waits for.
+- Every thread that a blocker blames (those in its `Threads`) holds a lock that one of its held-up threads waits for.
 - The main thread's chain begins at it, each step is a real wait, and it neither repeats nor stops early. Its blocker is the one that holds it up, and the threads behind it are exactly those whose waits lead to it.
-- The stuck threads are exactly those that the table above describes. Each count is the number of reports in a row, from this Reader, that show the thread whole and unchanged.
+- The stuck threads are exactly those that [`Stuck`](#what-a-report-has) describes, if they are whole in both dumps. Each count is the number of reports in a row, from this Reader, that show the thread whole and unchanged.
 
 **What a report says about earlier ones**
 
-- A blocker that is said to continue another does so by the rules above, and one that isn't has none to continue. Its count of dumps is one more than that one's, or else 1.
+- A blocker continues an earlier one exactly when [the rules](#following-blockers) say so. Its count of dumps is then one more than that one's, and is otherwise 1.
 - Each blocker's trend and steady frames, and the list of those that cleared, are exactly as described above.
 - A blocker is never frozen if a thread that it blames has moved since the previous dump, and never cleared while a thread that it held up still waits for the same lock. A cut dump has no new or cleared blocker.
-- A blocker has a likely owner exactly when the rules above give it one, with that thread's index, id and name and the right count of dumps.
+- A blocker has a likely owner exactly when [the rules](#likely-owners) give it one. It has that thread's index, its id and name up to 200 characters, and the right count of dumps.
 - A dump that isn't cut short never has a likely owner. A likely owner was the lock's only holder in the report that is said to have seen it.
 
 It is also proved that reading always finishes and never panics, short of 2^63 lines or dumps.
@@ -212,7 +212,8 @@ It is also proved that reading always finishes and never panics, short of 2^63 l
 **Where the proofs stop**
 
 - They rest on Stet's standard library, and on the rules as they are written out in [core/meaning.stet](core/meaning.stet), [written.stet](core/written.stet), [transcript.stet](core/transcript.stet), [stillness.stet](core/stillness.stet), [continuity.stet](core/continuity.stet) and beside the code. Tests check those against examples, and against slow models on generated uploads that may be cut short.
-- A dump is what the text says it is. If text is lost from the middle of an upload, and no bad line shows it, two dumps or two threads are read as one, and may show a deadlock that never existed. It is only tested that when one loss does cause a bad line, nothing false is reported.
-- They say nothing of how much time or memory a call takes. Tests check that time and output stay in proportion to uploads of many shapes, and that memory doesn't grow with the number of dumps. Memory is checked as the library runs. If it runs out, Go gets an error and that Reader is closed.
+- They speak only of the threads that were read. In a cut dump, a lock's "only holder" may share it with a thread that was lost. That goes for known owners, deadlocks and likely owners alike.
+- A dump is what the text says it is. If text is lost from the middle of an upload, and no bad line shows it, two dumps or two threads are read as one, and may show a deadlock that never existed. It is only tested that when one loss does cause a bad line, no report mixes two dumps or two threads. Even then, a loss that leaves just the `end` of `at Http.send` makes the dump look whole, so a blocker may wrongly clear.
+- They say nothing of how much time or memory a call takes. Tests check that time and output stay in proportion to uploads of many shapes, and that memory doesn't grow with the number of dumps. If a call needs more than `MaxMemory`, Go gets an error, that call's reports are lost and the Reader is closed. A call holds all the reports that it returns, so push a long upload in small chunks.
 
 **Only tested:** the order of groups, and of blockers that hold up equally many; that a blocker never has two that it could continue; the JSON and Go code that carry events to a caller, including concurrent callers and the memory limit; and `triage`. The order of deadlocks, and which thread of a cycle comes first, are checked only by examples.
