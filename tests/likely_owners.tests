@@ -99,9 +99,28 @@ test "an id or a name is shortened only if it has over 200 characters" {
     == LikelyOwner { dumps_ago: 2, thread: 1, id: "{full}…", name: full }
 }
 
-// NOTES.md has this as an open question.
-test "a thread is the likely owner even if the cut dump shows it whole without the lock" {
-  expect likely_owners([dump_a, "{evictor};{waiter}"]) == ["2: pool by #3, 1 ago"]
+const dump_c = "{waiter};thread 3 idle evictor;thread 9 idle"
+
+test "a thread that the cut dump shows whole isn't a likely owner, and isn't passed on" {
+  expect likely_owners([dump_a, dump_c, dump_b]) == []
+  expect likely_owners([dump_a, dump_b, dump_c, dump_b]) == ["2: pool by #3, 1 ago"]
+  expect likely_owners([dump_a, "{evictor};{waiter}"]) == []
+}
+
+test "a thread that waits for the lock is its likely owner only if it's cut off" {
+  waiting = "{waiter};thread 3 blocked evictor;waits pool"
+  expect likely_owners([dump_a, "{waiting};thread 9 idle"]) == []
+  expect likely_owners([dump_a, waiting]) == ["2: pool by #3, 1 ago"]
+}
+
+test "a thread that's shown whole is known by all of its id, and not by its name" {
+  long = "x".repeat(each(1, 199, 200, 300))
+  between = List<Text>.filled(each(0, 1, 2), dump_b)
+  earlier: List<Text> = ["thread {long}1 running evictor;holds pool;end"] + between
+  for id in ["{long}1", "{long}2", "{long}…", long] {
+    reports = reports_on(earlier + ["thread {id} idle renamed;{waiter}"])
+    expect (reports[earlier.size].blockers[0].likely_owner is none) == (id == "{long}1")
+  }
 }
 
 // How many dumps ago each blocker's likely owner was seen, for one upload.
