@@ -180,20 +180,44 @@ pub spec fn held_alone(dump: Snapshot, owner: LikelyOwner, lock: Str) -> Bool {
     and is_shortened(owner.name, dump.threads[owner.thread].name)
 }
 
+// This is all of the id of a thread in an earlier report, where the last one was 1 dump ago.
+pub spec fn id_seen(earlier: [Reported], dumps_ago: Int, thread: Int) -> Text? {
+  report = try earlier.get(earlier.size - dumps_ago)
+  (try report.dump.threads.get(thread)).id
+}
+
+// The dump has a thread with this id, which isn't cut off.
+pub spec fn shows_whole(dump: Snapshot, id: Text?) -> Bool {
+  any thread in dump.threads {
+    thread.id == id and dump.stack(thread) is some(stack) and not stack.is_cut_off
+  }
+}
+
 // This is the likely owner for a blocker that is an unknown owner in a cut dump.
 pub spec fn is_likely_owner(
-  previous: Reported,
+  earlier: [Reported],
+  latest: Snapshot,
   lock: Text?,
   link: Size?,
   owner: LikelyOwner?,
 ) -> Bool {
   opaque
+  previous = last_of(earlier)
   held = lock else return owner is none
+  if any at: Size {
+    locks.is_only_holder(previous.dump.threads, at, held)
+      and shows_whole(latest, id_seen(earlier, 1, at))
+  } {
+    return owner is none
+  }
+
   if any at: Size { locks.is_only_holder(previous.dump.threads, at, held) } {
     return owner is some(now) and now.dumps_ago == 1 and held_alone(previous.dump, now, held)
   }
 
-  if link is some(at) and previous.blockers.get(at)?.likely_owner is some(was) {
+  if link is some(at)
+      and previous.blockers.get(at)?.likely_owner is some(was)
+      and not shows_whole(latest, id_seen(earlier, was.dumps_ago + 1, was.thread)) {
     return owner is some(now)
       and now.dumps_ago == was.dumps_ago + 1
       and now.thread == was.thread
@@ -229,7 +253,7 @@ pub spec fn is_followed(
       blocker.steady_frames,
     )
     and (if is_cut_short and blocker.cause == :unknown_owner {
-      is_likely_owner(previous, blocker.lock, blocker.continues, blocker.likely_owner)
+      is_likely_owner(earlier, latest, blocker.lock, blocker.continues, blocker.likely_owner)
     } else {
       blocker.likely_owner is none
     })
@@ -308,4 +332,21 @@ pub proof fn whole_dump_has_no_likely_owner(
 ) {
   require are_followed(earlier, latest, cleared), not latest.is_cut_short
   claim every blocker in latest.blockers { blocker.likely_owner is none }
+}
+
+// Nobody is suggested whose locks the same dump lists in full.
+pub proof fn likely_owner_is_not_shown_whole(
+  earlier: [Reported],
+  latest: Reported,
+  cleared: [Size],
+  blocker: Blocker,
+) {
+  require are_followed(earlier, latest, cleared), latest.blockers.has(blocker)
+  claim if blocker.likely_owner is some(owner) {
+    every thread in latest.dump.threads {
+      if thread.id == earlier[earlier.size - owner.dumps_ago].dump.threads[owner.thread].id {
+        latest.dump.stack(thread)?.is_cut_off != false
+      }
+    }
+  }
 }

@@ -93,7 +93,7 @@ pub fn Trail.follow(
     (frames, steady_frames) = @compare_stacks(seen, previous, dump, blocker, continues)
     common.push(frames)
     likely_owner = if is_cut_short and blocker.cause == :unknown_owner {
-      @find_likely_owner(seen, previous, earlier_holders, blocker, continues)
+      @find_likely_owner(seen, previous, proof_only(dump), earlier_holders, blocker, continues)
     } else {
       none
     }
@@ -270,6 +270,7 @@ fn Trail.find_likely_owner(
   self,
   seen: ProofOnly<List<Reported>>,
   previous: Dump,
+  dump: ProofOnly<Dump>,
   earlier_holders: Map<Text, List<Size>>,
   blocker: Blocker,
   continues: Size?,
@@ -281,7 +282,7 @@ fn Trail.find_likely_owner(
   }
 
   claim continuity.was_seen(seen, blocker.lock, result)
-  claim continuity.is_likely_owner(@reported(previous), blocker.lock, continues, result)
+  claim continuity.is_likely_owner(seen, snapshot_of(dump), blocker.lock, continues, result)
 
   if earlier_holders.get(try blocker.lock) is some([thread]) {
     holder = previous.threads[thread]

@@ -102,6 +102,12 @@ fn Sighting.has_cleared_in(self, report: Report) -> Bool {
 }
 
 fn Sighting.likely_owner_after(self, earlier: [Report]) -> LikelyOwner? {
+  owner = try @last_holder_in(earlier)
+  same = @report.threads.filter(thread => thread.id == owner.id)
+  if same.all(thread => stack_of(@report, thread).is_cut_off) { owner } else { none }
+}
+
+fn Sighting.last_holder_in(self, earlier: [Report]) -> LikelyOwner? {
   if not @report.is_cut_short or @blocker.cause != :unknown_owner { return none }
 
   (previous, lock) = (try earlier.last(), try @blocker.lock)
@@ -233,6 +239,7 @@ test "blockers agree with the model for every four dumps of one lock, whole or c
     "thread 2 running first;holds a",
     "{waiter};thread 3 running second;holds a",
     "thread 3 running;holds a;thread 2 running;holds a;{waiter}",
+    "thread 2 idle;{waiter};thread 3 idle",
   ]
 
   choices = bodies + bodies.map(body => "{body};end")
