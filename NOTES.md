@@ -1,7 +1,7 @@
 # Notes
 
 ## Open questions
-- Should a thread still be the likely owner if the cut dump shows it whole and without the lock, or even waiting for it? The ticket makes no exception, so it is. That isn't blame under rule 3, since the owner stays unknown and the blocker's threads stay empty.
+None.
 
 ## Rules that must always hold
 1. A deadlock is reported only when every wait in its cycle appears in the same dump, and no such cycle is missed if each of its locks has one holder.
@@ -17,6 +17,7 @@
 11. A dump that is cut short never has a new or a cleared blocker.
 12. A dump that isn't cut short never has a likely owner.
 13. A likely owner was the lock's only holder in the report that is said to have seen it.
+14. A likely owner is never a thread that the same dump shows whole.
 
 ## Other rules
 - Threads are grouped by their frames alone, compared byte for byte. Their states, names and locks play no part.

@@ -93,7 +93,7 @@ func show(events []threaddump.Event, err error) {
 
 Use one Reader for each frozen process, and give it the uploads oldest first. A chunk may stop at any byte. Call `EndUpload` after each upload, so that half a line can't run into the next one.
 
-A Reader keeps the current dump and the previous one, with each distinct stack folded, and the previous report's blockers. Three dumps of 300,000 threads with 20 frames each, 1 GB in all, took `triage` 8 s and 0.7 GB when they had 100 distinct stacks, and 32 s and 5.4 GB when no two stacks were alike. The layout has no size limits, so set `MaxMemory` if uploads come from strangers.
+A Reader keeps the current dump and the previous one, with each distinct stack folded, and the previous report's blockers, with their likely owners' whole ids. Three dumps of 300,000 threads with 20 frames each, 1 GB in all, took `triage` 8 s and 0.7 GB when they had 100 distinct stacks, and 32 s and 5.4 GB when no two stacks were alike. The layout has no size limits, so set `MaxMemory` if uploads come from strangers.
 
 ## The layout
 
@@ -163,6 +163,8 @@ In a dump that is cut short, a blocker that is the unknown owner of a lock has a
 - If the blocker continues one that had a likely owner, it is the same thread, seen one more dump ago.
 - Otherwise there is none.
 
+But a thread that this dump shows whole, going by id, is never a likely owner in it. That blocker then has none, and so passes none on. A thread that is cut off or missing may still be named.
+
 In JSON it is `"likely_owner":{"dumps_ago":1,"thread":1,"id":"3","name":"evictor"}`. The id and name are those in the report that saw it, and `thread` is its index in **that** report. One thread may be repeated for many locks and dumps, so after 200 characters of an id or a name, the rest is replaced by `…`.
 
 ## Limits
@@ -176,7 +178,7 @@ In JSON it is `"likely_owner":{"dumps_ago":1,"thread":1,"id":"3","name":"evictor
 - **A trend compares just the last two dumps,** while `Dumps` counts the blocker's whole run. So one that is `frozen` for 3 dumps may have been `busy` in the second.
 - **Several holders are `frozen` when those that remain are stuck,** even if another has just let go.
 - **A blocker can end without clearing,** as when its lock changes hands, or it is missing from a cut dump. Later reports don't mention it.
-- **A likely owner may have let go since.** It is named even if the cut dump shows it whole and without the lock. And if the dump that saw it was cut too, a second holder may have been cut off.
+- **A likely owner may have let go since.** If the dump that saw it was cut too, a second holder may have been cut off.
 
 ## What's proved, and what's tested
 
@@ -205,7 +207,7 @@ The proofs cover the Stet library, from the bytes that it is given to the events
 - Each blocker's trend and steady frames, and the list of those that cleared, are exactly as described above.
 - A blocker is never frozen if a thread that it blames has moved since the previous dump, and never cleared while a thread that it held up still waits for the same lock. A cut dump has no new or cleared blocker.
 - A blocker has a likely owner exactly when [the rules](#likely-owners) give it one. It has that thread's index, its id and name up to 200 characters, and the right count of dumps.
-- A dump that isn't cut short never has a likely owner. A likely owner was the lock's only holder in the report that is said to have seen it.
+- A dump that isn't cut short never has a likely owner. A likely owner was the lock's only holder in the report that is said to have seen it, and is never a thread that its own dump shows whole.
 
 It is also proved that reading always finishes and never panics, short of 2^63 lines or dumps.
 

@@ -104,6 +104,24 @@ pub spec fn are_holders(threads: [Thread], holders: Map<Text, List<Size>>) -> Bo
   }
 }
 
+pub proof fn only_holder_is_listed_alone(
+  threads: [Thread],
+  holders: Map<Text, List<Size>>,
+  lock: Str,
+) {
+  require are_holders(threads, holders)
+  claim every at: Size {
+    is_only_holder(threads, at, lock) == (holders.get(lock) is some([only]) and only == at)
+  }
+
+  if holders.get(lock) is some(found) {
+    prove is_listed(holders, found[0], lock)
+    if found.size > 1 {
+      prove is_listed(holders, found[1], lock) and found[0] < found[1]
+    }
+  }
+}
+
 pub fn find_holders(threads: [Thread]) -> Map<Text, List<Size>> {
   claim are_holders(threads, result)
 

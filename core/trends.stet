@@ -12,6 +12,7 @@ import ./history { one_more, snapshot_of }
 import ./locks { Wait }
 import ./steady { Common }
 import ./stillness
+import ./suspects { Suspects }
 
 // How a thread compares with the one that had its id in the previous dump. It has only changed if
 // both dumps show it whole.
@@ -23,6 +24,7 @@ pub type Trail {
   pub readonly blockers: List<Blocker> = [],
   common: List<Common?> = [],       // This has an entry for each blocker.
   owners: Map<Text, Size> = Map(),  // This has each waited-for lock whose owner is known.
+  suspects: Suspects = Suspects(),  // These are the blockers' likely owners.
 }
   claim @common.size == @blockers.size
 
@@ -63,15 +65,17 @@ pub fn Trail.follow(
   prove are_owners(dump, owners)
 
   // These are of every lock, since nobody need have been waiting for it then.
-  earlier_holders = if is_cut_short and found.any(blocker => blocker.cause == :unknown_owner) {
-    locks.find_holders(previous.threads)
+  (earlier_holders, suspects) = if is_cut_short
+      and found.any(blocker => blocker.cause == :unknown_owner) {
+    (locks.find_holders(previous.threads), @suspects.after(seen, previous, dump))
   } else {
-    Map<Text, List<Size>>()
+    (Map<Text, List<Size>>(), Suspects())
   }
 
   var followed = List<Blocker>(), common = List<Common?>()
   for done, blocker in found {
     invariant blockers.are_alike(found[..done], followed) and common.size == done
+    invariant suspects.cover(followed)
     invariant every each in followed { continuity.is_followed(seen, latest, is_cut_short, each) }
     invariant every at, each in followed {
       is_common(dump, each, common[at], stacks_of(seen, each.continues) + whole_stack(latest, each))
@@ -93,7 +97,15 @@ pub fn Trail.follow(
     (frames, steady_frames) = @compare_stacks(seen, previous, dump, blocker, continues)
     common.push(frames)
     likely_owner = if is_cut_short and blocker.cause == :unknown_owner {
-      @find_likely_owner(seen, previous, proof_only(dump), earlier_holders, blocker, continues)
+      @find_likely_owner(
+        seen,
+        previous,
+        proof_only(dump),
+        earlier_holders,
+        suspects,
+        blocker,
+        continues,
+      )
     } else {
       none
     }
@@ -101,7 +113,13 @@ pub fn Trail.follow(
     followed.push(Blocker { ..blocker, continues, dumps, trend, steady_frames, likely_owner })
   }
 
-  Trail { is_whole: not is_cut_short, blockers: followed, common, owners }
+  Trail {
+    is_whole: not is_cut_short,
+    blockers: followed,
+    common,
+    owners,
+    suspects: suspects.named_by(followed),
+  }
 }
 
 // Returns the positions of this trail's blockers that have cleared in the next.
@@ -272,25 +290,32 @@ fn Trail.find_likely_owner(
   previous: Dump,
   dump: ProofOnly<Dump>,
   earlier_holders: Map<Text, List<Size>>,
+  suspects: Suspects,
   blocker: Blocker,
   continues: Size?,
 ) -> LikelyOwner? {
   proved require @is_left_by(seen, previous)
     and locks.are_holders(previous.threads, earlier_holders)
+  proved require suspects.follow_from(@suspects, seen, dump)
   proved require if continues is some(at) {
     at < @blockers.size and @blockers[at].lock == blocker.lock
   }
 
+  claim if result is some(owner) { suspects.has(owner.dumps_ago, owner.thread) }
   claim continuity.was_seen(seen, blocker.lock, result)
   claim continuity.is_likely_owner(seen, snapshot_of(dump), blocker.lock, continues, result)
 
-  if earlier_holders.get(try blocker.lock) is some([thread]) {
+  lock = try blocker.lock
+  proof locks.only_holder_is_listed_alone(previous.threads, earlier_holders, lock)
+  if earlier_holders.get(lock) is some([thread]) {
+    if not suspects.has(1, thread) { return none }
     holder = previous.threads[thread]
     return LikelyOwner { dumps_ago: 1, thread, id: shorten(holder.id), name: shorten(holder.name) }
   }
 
   was = try @blockers[try continues].likely_owner
-  LikelyOwner { ..was, dumps_ago: one_more(was.dumps_ago) }
+  dumps_ago = one_more(was.dumps_ago)
+  if suspects.has(dumps_ago, was.thread) { LikelyOwner { ..was, dumps_ago } } else { none }
 }
 
 // A likely owner is repeated for each of its locks and in each cut dump that follows, so a very

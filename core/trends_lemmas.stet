@@ -37,9 +37,14 @@ spec fn Trail.reported(self, dump: Dump) -> Reported {
 
 // This is the trail of the last of these reports, whose dump this is.
 pub spec fn Trail.is_left_by(self, seen: [Reported], dump: Dump) -> Bool {
-  last_of(seen) == @reported(dump) and @describes(dump) and were_seen(seen) and every at: Size {
-    at >= @blockers.size or is_common(dump, @blockers[at], @common[at], stacks_of(seen, at))
-  }
+  last_of(seen) == @reported(dump)
+    and @describes(dump)
+    and were_seen(seen)
+    and @suspects.are_from(seen[..max(seen.size - 1, 0)])
+    and @suspects.cover(@blockers)
+    and every at: Size {
+      at >= @blockers.size or is_common(dump, @blockers[at], @common[at], stacks_of(seen, at))
+    }
 }
 
 // Each likely owner in the last of these reports is borne out by one of the others.

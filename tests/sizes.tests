@@ -137,3 +137,19 @@ test "a large thread doesn't slow down the blockers that have it as their likely
   expect reports[20_001].blockers[0].likely_owner
     == LikelyOwner { dumps_ago: 20_001, thread: 0, id: short, name: short }
 }
+
+// The same goes for comparing its id with a later dump's, once for each lock.
+test "a long id doesn't slow down the search for a likely owner among the whole threads" {
+  long = "x".repeat(8_000_000)
+  holds = numbered(20_000, n => "holds l{n}")
+  waiters = numbered(20_000, n => "thread {n} blocked;waits l{n}")
+  reports = reports_on([
+    "thread {long}1 running;{holds};end",
+    "thread {long}2 idle;{waiters}",
+    "thread {long}2 idle;{waiters}",
+    "thread {long}1 idle;{waiters}",
+  ])
+
+  expect reports.map(report => report.blockers.count(blocker => blocker.likely_owner is not none))
+    == [0, 20_000, 20_000, 0]
+}

@@ -278,6 +278,20 @@ func TestMemoryDoesNotGrowWhileALikelyOwnerIsKept(t *testing.T) {
 	}
 }
 
+func TestMemoryDoesNotGrowWhileLikelyOwnersComeAndGo(t *testing.T) {
+	reader := open(t, Options{MaxMemory: 1 << 20})
+	for i := range 20_000 {
+		dump := fmt.Sprintf("dump\nthread 1 blocked\nwaits l%d\nthread %0100d running\nholds l%d\n", i, i, i+1)
+		events, err := reader.Push([]byte(dump))
+		if err != nil {
+			t.Fatal(i, err)
+		}
+		if i > 1 {
+			expectEqual(t, events[0].Report.Blockers[0].LikelyOwner.ID, fmt.Sprintf("%0100d", i-2))
+		}
+	}
+}
+
 func TestConcurrentCallers(t *testing.T) {
 	shared := open(t, Options{})
 	var group sync.WaitGroup

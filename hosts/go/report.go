@@ -122,6 +122,7 @@ type Blocker struct {
 	// LikelyOwner is nil unless the dump is cut short, the cause is
 	// CauseUnknownOwner, and either one thread alone held the lock in the
 	// previous report or the blocker continues one that had a likely owner.
+	// It is never a thread that this dump shows whole.
 	LikelyOwner *LikelyOwner `json:"likely_owner,omitempty"`
 }
 
