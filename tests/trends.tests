@@ -63,12 +63,43 @@ test "a thread that blocks with another lock, beside an owner that stays unknown
     == ["3 new for 1", "socket lasting for 2 from 1", "0 cleared"]
 }
 
-test "a thread continues only by a lock that is waited for in both dumps" {
-  both = "thread 3 running;holds a;holds b;end"
-  first = "thread 1 blocked;waits a;{both}"
-  expect outline([first, "thread 1 blocked;waits b;{both}"]) == ["3 new for 1", "0 cleared"]
-  expect outline([first, "thread 1 blocked;waits b;thread 2 blocked;waits a;{both}"])
-    == ["3 frozen for 2 from 0, 0 steady"]
+const evictor = "thread 3 running evictor;holds a;holds b;at spin;end"
+
+test "a thread that has moved continues only by a lock that is waited for in both dumps" {
+  first = "thread 1 blocked;waits a;{evictor}"
+  moved = evictor.replace("at spin", "at exit")
+  expect outline([first, "thread 1 blocked;waits b;{moved}"]) == ["3 new for 1", "0 cleared"]
+  expect outline([first, "thread 1 blocked;waits b;thread 2 blocked;waits a;{moved}"])
+    == ["3 busy for 2 from 0, 0 steady"]
+}
+
+test "an unmoved thread continues, whichever of its locks are waited for" {
+  (holder, steady) = each((evictor, 1), ("thread 3 idle;holds a;holds b;end", 0))
+  waiters = each("thread 1 blocked;waits b", "thread 1 blocked;waits b;thread 2 blocked;waits a")
+  expect outline(["thread 1 blocked;waits a;{holder}", "{waiters};{holder}"])
+    == ["3 frozen for 2 from 0, {steady} steady"]
+}
+
+test "an unmoved thread doesn't clear when its waiter gives up, and is new when that comes back" {
+  holder = each(evictor, evictor.replace("running", "idle"), "thread 3 idle;holds a;end")
+  waiting = "thread 1 blocked;waits a;{holder}"
+  dumps: List<Text> = [waiting, "thread 1 running;{holder}", waiting]
+  expect outline(dumps[..2]) == []
+  expect outline(dumps) == ["3 new for 1"]
+}
+
+test "several holders clear without their waiter only if one of them has moved or gone" {
+  other = "thread 2 idle;holds a"
+  first = "thread 1 blocked;waits a;{other};{evictor}"
+  expect outline([first, "{other};{evictor}"]) == []
+  expect outline([first, each("{other};at f;{evictor}", evictor)]) == ["0 cleared"]
+}
+
+test "a thread that's cut off in either dump isn't unmoved" {
+  cut = evictor.replace(";end", "")
+  (on_a, on_b) = ("thread 1 blocked;waits a", "thread 1 blocked;waits b")
+  expect outline(["{on_a};{cut}", "{on_b};{evictor}"]) == ["3 unsure for 1", "0 cleared"]
+  expect outline(["{on_a};{evictor}", "{on_b};{cut}"]) == ["3 unsure for 1"]
 }
 
 test "a deadlock doesn't continue if any id or wait differs" {
