@@ -37,14 +37,22 @@ pub spec fn has_wait(dump: Snapshot, threads: [Size], id: Str, lock: Str) -> Boo
   }
 }
 
+// The later dump shows this thread of the earlier one just as it was, and both show all of it.
+pub spec fn is_unmoved(earlier: Snapshot, thread: Size, later: Snapshot) -> Bool {
+  thread < earlier.threads.size
+    and any now in later.threads { stillness.is_same(earlier, earlier.threads[thread], later, now) }
+}
+
 pub spec fn is_continued(earlier: Snapshot, was: Blocker, later: Snapshot, now: Blocker) -> Bool {
   match now.cause {
     :thread | :cut_off_thread => one_thread(was) is some(a)
       and one_thread(now) is some(b)
-      and (any lock: Text {
+      and a < earlier.threads.size
+      and b < later.threads.size
+      and earlier.threads[a].id == later.threads[b].id
+      and (is_unmoved(earlier, a, later) or any lock: Text {
         owns_wanted(earlier, a, lock) and owns_wanted(later, b, lock)
       })
-      and earlier.threads[a].id == later.threads[b].id
     :deadlock =>
       was.cause == :deadlock and have_same_waits(earlier, was.threads, later, now.threads)
     :unknown_owner | :several_owners => was.cause == now.cause and was.lock == now.lock
@@ -266,6 +274,9 @@ pub spec fn has_cleared(previous: Reported, latest: Reported, at: Size) -> Bool 
   not latest.is_cut_short
     and at < previous.blockers.size
     and (every blocker in latest.blockers { blocker.continues != at })
+    and (previous.blockers[at].threads.size == 0 or any thread in previous.blockers[at].threads {
+      not is_unmoved(previous.dump, thread, latest.dump)
+    })
     and not latest.dump.threads.any(thread => {
       thread.waits_for is some(lock)
         and has_wait(previous.dump, previous.blockers[at].held_up, thread.id, lock)
@@ -316,6 +327,24 @@ pub proof fn cleared_holds_nobody_up(
       every now in latest.dump.threads { now.id != was.id or now.waits_for != was.waits_for }
     }
   }
+}
+
+// A hang is never taken for recovery: a blocker whose threads all stand still hasn't cleared.
+pub proof fn unmoved_has_not_cleared(
+  earlier: [Reported],
+  latest: Reported,
+  cleared: [Size],
+  at: Size,
+) {
+  spec previous = last_of(earlier)
+  require are_followed(earlier, latest, cleared), at < previous.blockers.size
+  require previous.blockers[at].threads.size > 0
+  require every blamed in previous.blockers[at].threads {
+    previous.dump.threads.get(blamed) is some(was)
+      and any now in latest.dump.threads { stillness.is_same(previous.dump, was, latest.dump, now) }
+  }
+
+  claim not cleared.has(at)
 }
 
 // What a cut dump lacks is never taken for news.

@@ -24,7 +24,8 @@ fn owner_of(report: Report, lock: Str) -> Text? {
 fn Sighting.continues(self, was: Sighting) -> Bool {
   if @is_one_thread() and was.is_one_thread() {
     id = copy @blamed()[0].id
-    return was.blamed()[0].id == id and @report.waits.any(wait => {
+    if was.blamed()[0].id != id { return false }
+    return is_unmoved(was.report, @report, was.blamed()[0]) or @report.waits.any(wait => {
       owner_of(@report, wait.lock) == id and owner_of(was.report, wait.lock) == id
     })
   }
@@ -57,6 +58,13 @@ fn has_changed(previous: Report, report: Report, now: Thread) -> Bool {
 
   (was.name, was.state, was.holds, was.waits_for) != (now.name, now.state, now.holds, now.waits_for)
     or stack_of(previous, was) != stack_of(report, now)
+}
+
+fn is_unmoved(previous: Report, report: Report, was: Thread) -> Bool {
+  now = report.threads.first_where(thread => thread.id == was.id) else return false
+  not stack_of(previous, was).is_cut_off
+    and not stack_of(report, now).is_cut_off
+    and not has_changed(previous, report, now)
 }
 
 fn Sighting.trend_after(self, previous: Report) -> Trend {
@@ -95,6 +103,7 @@ fn steady_frames_of(run: [Sighting]) -> Int? {
 fn Sighting.has_cleared_in(self, report: Report) -> Bool {
   not report.is_cut_short
     and not sightings(report).any(now => now.continues(self))
+    and (@blamed().is_empty() or @blamed().any(was => not is_unmoved(@report, report, was)))
     and @blocker.held_up.all(at => {
       was = @report.threads[at]
       report.threads.first_where(now => now.id == was.id)?.waits_for != was.waits_for
