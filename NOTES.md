@@ -18,6 +18,7 @@ None.
 12. A dump that isn't cut short never has a likely owner.
 13. A likely owner was the lock's only holder in the report that is said to have seen it.
 14. A likely owner is never a thread that the same dump shows whole.
+15. A blocker never clears when it blames some threads and all of them are unmoved.
 
 ## Other rules
 - Threads are grouped by their frames alone, compared byte for byte. Their states, names and locks play no part.

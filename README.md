@@ -133,8 +133,11 @@ A state is `running`, `blocked` (on a lock, a disk or the network) or `idle` (as
 
 ## Following blockers
 
+A thread is **unmoved** if it is whole in both this dump and the previous, with the same id, name, state, stack and locks, even if it is idle or has no frames.
+
 A blocker **continues** one in the Reader's previous report, even across uploads, when both are:
 
+- one unmoved thread, whichever of its locks are waited for;
 - one thread, cut off or not, with the same id, which is the known owner of the same waited-for lock in both dumps;
 - deadlocks of the same ids, each waiting for the same lock as before;
 - the unknown owner of the same lock; or
@@ -153,7 +156,7 @@ A blocker **continues** one in the Reader's previous report, even across uploads
 
 **Steady frames** show which call a spinning thread never leaves. For a blocker that is one thread, `SteadyFrames` is how many outermost frames its stacks have in common, over all its reports in a row, leaving out cut-off stacks. It may be 0, and is absent unless this stack and an earlier one are whole.
 
-A blocker of the previous report has **cleared** when this dump isn't cut short, nothing continues it, and no thread that it held up still waits for the lock that it waited for then, going by id.
+A blocker of the previous report has **cleared** when this dump isn't cut short, nothing continues it, and no thread that it held up still waits for the lock that it waited for then, going by id. But it doesn't clear if it blames at least one thread, and all that it blames are unmoved.
 
 ## Likely owners
 
@@ -177,7 +180,7 @@ In JSON it is `"likely_owner":{"dumps_ago":1,"thread":1,"id":"3","name":"evictor
 - **`end` has no label or count, so lost text may go unnoticed.** If an app is killed in the middle of a line and then appends its next dump, and nothing clashes, the two are read as one and may show a false deadlock. An app that restarts should begin a new upload.
 - **A trend compares just the last two dumps,** while `Dumps` counts the blocker's whole run. So one that is `frozen` for 3 dumps may have been `busy` in the second.
 - **Several holders are `frozen` when those that remain are stuck,** even if another has just let go.
-- **A blocker can end without clearing,** as when its lock changes hands, or it is missing from a cut dump. Later reports don't mention it.
+- **A blocker can end without clearing,** as when its lock changes hands, it is missing from a cut dump, or its threads are unmoved and nobody waits for them now. Later reports don't mention it, and it begins again if a waiter comes back.
 - **A likely owner may have let go since.** If the dump that saw it was cut too, a second holder may have been cut off.
 
 ## What's proved, and what's tested
@@ -205,7 +208,7 @@ The proofs cover the Stet library, from the bytes that it is given to the events
 
 - A blocker continues an earlier one exactly when [the rules](#following-blockers) say so. Its count of dumps is then one more than that one's, and is otherwise 1.
 - Each blocker's trend and steady frames, and the list of those that cleared, are exactly as described above.
-- A blocker is never frozen if a thread that it blames has moved since the previous dump, and never cleared while a thread that it held up still waits for the same lock. A cut dump has no new or cleared blocker.
+- A blocker is never frozen if a thread that it blames has moved since the previous dump, and never cleared while a thread that it held up still waits for the same lock, or while it blames some threads and all of them are unmoved. A cut dump has no new or cleared blocker.
 - A blocker has a likely owner exactly when [the rules](#likely-owners) give it one. It has that thread's index, its id and name up to 200 characters, and the right count of dumps.
 - A dump that isn't cut short never has a likely owner. A likely owner was the lock's only holder in the report that is said to have seen it, and is never a thread that its own dump shows whole.
 

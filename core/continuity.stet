@@ -39,8 +39,9 @@ pub spec fn has_wait(dump: Snapshot, threads: [Size], id: Str, lock: Str) -> Boo
 
 // The later dump shows this thread of the earlier one just as it was, and both show all of it.
 pub spec fn is_unmoved(earlier: Snapshot, thread: Size, later: Snapshot) -> Bool {
-  thread < earlier.threads.size
-    and any now in later.threads { stillness.is_same(earlier, earlier.threads[thread], later, now) }
+  thread < earlier.threads.size and any now in later.threads {
+    stillness.is_same(earlier, earlier.threads[thread], later, now)
+  }
 }
 
 pub spec fn is_continued(earlier: Snapshot, was: Blocker, later: Snapshot, now: Blocker) -> Bool {
@@ -337,6 +338,7 @@ pub proof fn unmoved_has_not_cleared(
   at: Size,
 ) {
   spec previous = last_of(earlier)
+
   require are_followed(earlier, latest, cleared), at < previous.blockers.size
   require previous.blockers[at].threads.size > 0
   require every blamed in previous.blockers[at].threads {

@@ -90,10 +90,11 @@ pub fn History.advance(
     }
 
     prove @previous.threads.find_where(each => each.id == thread.id) == earlier_by_id.get(thread.id)
-    var dumps = 1, is_stuck = false, has_changed = false
+    var dumps = 1, is_unmoved = false, is_stuck = false, has_changed = false
     earlier = earlier_by_id.get(thread.id)
     if earlier is some(was) {
-      if is_unchanged(@previous, was, dump, at) {
+      is_unmoved = is_unchanged(@previous, was, dump, at)
+      if is_unmoved {
         dumps = one_more(@dumps_unchanged[was])
         is_stuck = should_be_moving(thread, dump.stack_of(at).frames, wanted_locks)
       } else {
@@ -105,13 +106,13 @@ pub fn History.advance(
     prove is_stuck == stillness.appears_stuck(earlier_dumps, latest, thread)
     prove has_changed == continuity.has_changed(snapshot_of(@previous), latest, thread)
     dumps_unchanged.push(dumps)
-    movements.push(Movement { earlier, is_stuck, has_changed })
+    movements.push(Movement { earlier, is_unmoved, is_stuck, has_changed })
     if is_stuck { stuck.push(Stuck { thread: at, dumps }) }
   }
 
   trail = @trail.follow(@seen, @previous, dump, is_cut_short, waits, movements, found)
   spec reported = Reported { dump: latest, is_cut_short, blockers: trail.blockers }
-  cleared = @trail.find_cleared(@previous, trail, dump)
+  cleared = @trail.find_cleared(@previous, trail, dump, movements)
   self = History {
     previous: dump,
     dumps_unchanged,

@@ -14,9 +14,9 @@ import ./steady { Common }
 import ./stillness
 import ./suspects { Suspects }
 
-// How a thread compares with the one that had its id in the previous dump. It has only changed if
-// both dumps show it whole.
-pub data Movement { earlier: Size?, is_stuck: Bool, has_changed: Bool }
+// How a thread compares with the one that had its id in the previous dump. It's only unmoved or
+// changed if both dumps show it whole.
+pub data Movement { earlier: Size?, is_unmoved: Bool, is_stuck: Bool, has_changed: Bool }
 
 // What has to be kept of one report, besides its dump, to follow its blockers into the next.
 pub type Trail {
@@ -81,7 +81,7 @@ pub fn Trail.follow(
       is_common(dump, each, common[at], stacks_of(seen, each.continues) + whole_stack(latest, each))
     }
 
-    continues = @find_continued(proof_only(previous), positions, dump, owners, blocker)
+    continues = @find_continued(proof_only(previous), positions, dump, owners, movements, blocker)
     dumps = if continues is some(at) { one_more(@blockers[at].dumps) } else { 1 }
     trend: Trend = if continues is not none {
       trend_of_continued(movements, blocker)
@@ -123,14 +123,21 @@ pub fn Trail.follow(
 }
 
 // Returns the positions of this trail's blockers that have cleared in the next.
-pub fn Trail.find_cleared(self, previous: Dump, next: Trail, dump: Dump) -> List<Size> {
-  proved require are_in(previous, @blockers)
+pub fn Trail.find_cleared(
+  self,
+  previous: Dump,
+  next: Trail,
+  dump: Dump,
+  movements: [Movement],
+) -> List<Size> {
+  proved require are_in(previous, @blockers) and tell_unmoved(previous, dump, movements)
   claim continuity.are_cleared(@reported(previous), next.reported(dump), result)
 
   if not next.is_whole or @blockers.is_empty() { return [] }
 
   continued = Set.of(next.blockers.filter_map(blocker => blocker.continues))
   still_waiting = Set.of(dump.threads.filter_map(thread => id_and_wait(thread)))
+  unmoved = unmoved_threads(proof_only(previous), proof_only(dump), movements)
   var cleared = List<Size>()
   for at, blocker in @blockers {
     invariant chains.is_rising(cleared, at) and every done in 0..at {
@@ -138,12 +145,31 @@ pub fn Trail.find_cleared(self, previous: Dump, next: Trail, dump: Dump) -> List
     }
 
     if continued.has(at) { continue }
+    if not blocker.threads.is_empty() and blocker.threads.all(was => unmoved.has(was)) { continue }
     if not waits_of(previous, blocker.held_up).any(wait => still_waiting.has(wait)) {
       cleared.push(at)
     }
   }
 
   cleared
+}
+
+// Returns their positions in the previous dump.
+fn unmoved_threads(
+  previous: ProofOnly<Dump>,
+  dump: ProofOnly<Dump>,
+  movements: [Movement],
+) -> Set<Size> {
+  proved require tell_unmoved(previous, dump, movements)
+  claim every was: Size {
+    result.has(was) == continuity.is_unmoved(snapshot_of(previous), was, snapshot_of(dump))
+  }
+
+  Set.of(movements.filter_map(movement => if movement.is_unmoved {
+    movement.earlier
+  } else {
+    none
+  }))
 }
 
 // A blocker can only continue one with the same identity.
@@ -195,15 +221,27 @@ fn Trail.find_continued(
   positions: Map<Identity, Size>,
   dump: Dump,
   owners: Map<Text, Size>,
+  movements: [Movement],
   blocker: Blocker,
 ) -> Size? {
   proved require @describes(previous) and are_positions(previous, @blockers, positions)
   proved require is_in(dump, blocker) and are_owners(dump, owners)
+  proved require tell_unmoved(previous, dump, movements)
   claim continuity.is_link(@reported(previous), snapshot_of(dump), blocker, result)
 
   at = try positions.get(identity_of(dump, blocker))
   thread = blocker.lone_thread() else return at
   was = try @blockers[at].lone_thread()
+  prove movements[thread].is_unmoved
+    == continuity.is_unmoved(snapshot_of(previous), was, snapshot_of(dump))
+  if movements[thread].is_unmoved { return at }
+
+  prove every lock in dump.threads[thread].holds {
+    if owners.has(lock) and @owners.get(lock) == was {
+      owns_wanted(snapshot_of(dump), thread, lock) and owns_wanted(snapshot_of(previous), was, lock)
+    }
+  }
+
   if @earlier_owners(dump.threads[thread], owners).has(was) { at } else { none }
 }
 

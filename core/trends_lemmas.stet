@@ -121,7 +121,28 @@ pub spec fn are_movements(limit: Int, seen: [Reported], dump: Dump, movements: [
   movements.size == limit and limit <= dump.threads.size and every at, movement in movements {
     thread = dump.threads[at]
     movement.earlier == previous.threads.find_where(each => each.id == thread.id)
+      and movement.is_unmoved
+        == (movement.earlier is some(was)
+          and stillness.is_same(previous, previous.threads[was], snapshot_of(dump), thread))
       and movement.is_stuck == stillness.appears_stuck(seen, snapshot_of(dump), thread)
       and movement.has_changed == continuity.has_changed(previous, snapshot_of(dump), thread)
   }
+}
+
+// There is a movement for each thread, which is unmoved just where the previous dump has the same.
+spec fn tell_unmoved(previous: Dump, dump: Dump, movements: [Movement]) -> Bool {
+  movements.size == dump.threads.size
+    and every at, movement in movements {
+      every was: Size {
+        (movement.is_unmoved and movement.earlier == was)
+          == (was < previous.threads.size
+            and stillness.is_same(
+              snapshot_of(previous),
+              previous.threads[was],
+              snapshot_of(dump),
+              dump.threads[at],
+            ))
+      }
+    }
+    and every movement in movements { not movement.is_unmoved or movement.earlier is not none }
 }

@@ -35,6 +35,8 @@ type Report struct {
 	// Cleared has indexes into the Blockers of the Reader's previous report, in
 	// rising order. One has cleared if this dump isn't cut short, nothing
 	// continues it, and no thread that it held up still waits for the same lock.
+	// It hasn't if it blames some threads, and all are whole and the same in both
+	// dumps.
 	Cleared []int `json:"cleared"`
 
 	// Main is nil if no thread that was read is marked as the main one.
