@@ -21,6 +21,12 @@ echo junk | "$work/triage" 2> "$work/log" || status=$?
 test "$status" = 1
 grep -q '^stdin:1: ' "$work/log"
 
+# So does a NUL byte, even in a comment.
+status=0
+printf 'dump\n# Fo\000o\nend\n' | "$work/triage" > "$work/out" 2> "$work/log" || status=$?
+test "$status" = 1
+grep -q '^stdin:2: .*NUL' "$work/log"
+
 # Two dumps of 200,000 threads that are all in one deadlock. The second has no end.
 awk -v threads=200000 'BEGIN {
   for (dump = 1; dump <= 2; dump++) {

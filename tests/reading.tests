@@ -133,6 +133,25 @@ test "when two lines clash, the dump is cut just before the thread that has the 
   expect report == reports_of(earlier.replace(";", "\n"))[0] and report.deadlocks == [[0]]
 }
 
+test "NULs that cover the start of a dump don't join it to the one before" {
+  damaged = each("at", "#") + " Fo\0\0\0o"
+  upload = "dump 1;thread 1 blocked;holds a;waits b;{damaged};thread 2 blocked;holds b;waits a;end;"
+    + "dump 2;thread 1 blocked ui;main;waits pool;thread 3 running evictor;holds pool;end;"
+
+  expect outline(upload) == ["1 cut at 1", "line 5 nul_byte", "2 has 2"]
+  [:report(report), :bad_line(bad), _] =
+    events_of(upload.replace(";", "\n")) else panic("no bad line")
+  expect report.groups[0].stack == Stack { is_cut_off: true } and report.deadlocks.is_empty()
+  expect bad.message.contains("NUL")
+}
+
+test "a line with a NUL is skipped after a bad line, and is half a line if it has no break" {
+  expect outline("junk;dump a\0;end;dump b;end;") == ["line 1 unknown_keyword", "b has 0"]
+  last = each("end\0", "\0\0", "# \0")
+  expect outline("dump a;thread 1 idle;{last}") == ["a cut at 1"]
+  expect outline("dump a;end;{last}") == ["a has 0", "line 3 unfinished"]
+}
+
 test "a line that's out of place is bad" {
   detail = each("at f", "holds a", "waits a", "main")
   expect outline("dump a;{detail};") == ["a cut at 0", "line 2 outside_thread"]
