@@ -26,6 +26,7 @@ pub table Problem | message: Str {
   missing_value   | "a value is missing"
   extra_text      | "there is extra text at the end of the line"
   not_utf8        | "an id, a lock or a frame isn't valid UTF-8"
+  nul_byte        | "the line has a NUL byte, which a crash may have left where text was"
   outside_dump    | "the line isn't inside a dump"
   outside_thread  | "the line comes before the dump's first thread"
   repeated_id     | "the dump already has a thread with this id"

@@ -30,6 +30,8 @@ pub spec fn of_line(line: Line) -> Meaning {
 
 pub spec fn of_text(line: [u8]) -> Meaning {
   opaque
+  if line.has(0) { return :bad(:nul_byte) }
+
   text = (if line.starts_with([0xef, 0xbb, 0xbf]) { line[3..] } else { line }).trim()
   if text.size == 0 or text[0] == '#' { return :blank }
 

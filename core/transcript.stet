@@ -152,3 +152,19 @@ pub proof fn each_dump_is_reported_alone(text: [u8]) {
   passages_are_runs(lines)
   dumps_are_counted(lines)
 }
+
+// A crash may have left NULs in place of any number of lines. No dump has one on any of its lines,
+// from its `dump` line to its `end`.
+pub proof fn no_dump_uses_a_nul(text: [u8]) {
+  claim every outcome in of_upload(text).outcomes {
+    if outcome is :dump(passage, is_cut_short) {
+      stop = passage.number + passage.lines.size + if is_cut_short { 0 } else { 1 }
+      every at in passage.number - 1..stop { not text.parts('\n')[at].has(0) }
+    }
+  }
+
+  each_dump_is_reported_alone(text)
+  prove trusted_lines(text).size <= text.parts('\n').size
+  prove every at, line in trusted_lines(text) { line == meaning.of_text(text.parts('\n')[at]) }
+  prove every at, line in trusted_lines(text) { line is :bad(_) or not text.parts('\n')[at].has(0) }
+}

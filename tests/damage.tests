@@ -1,5 +1,5 @@
 // Loses a run of bytes from two good dumps, as when an app is killed while it writes one, and then
-// appends the next.
+// appends the next. A crash may also leave NULs in their place.
 
 import threaddump { Report }
 import ./helpers { events_of, reports_of }
@@ -57,6 +57,31 @@ test "once lost text is noticed, no report mixes two dumps or two threads" (
     if events.any(event => event is :bad_line(_)) {
       for event in events {
         if event is :report(report) { expect wholes.any(whole => is_start_of(report, whole)) }
+      }
+    }
+  }
+}
+
+test "wherever NULs cover text, it's noticed, and no report uses them or mixes two dumps" (
+  first: [Sample; 3],
+  second: [Sample; 3],
+  start: u8,
+) {
+  upload = "# a comment\n" + write("x", first) + write("y", second)
+  wholes = reports_of(upload)
+  from = Int(start) % upload.size
+  for to in from + 1..=upload.size {
+    events = events_of(concat([upload[..from], "\0".repeat(to - from), upload[to..], "\n"]))
+    line = upload[..from].count("\n") + 1
+    expect events.filter_map(event => if event is :bad_line(bad) {
+      (bad.number, bad.problem)
+    } else {
+      none
+    }) == [(line, :nul_byte)]
+
+    for event in events {
+      if event is :report(report) {
+        expect wholes.any(whole => whole.label == report.label and is_start_of(report, whole))
       }
     }
   }
