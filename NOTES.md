@@ -19,6 +19,7 @@ None.
 13. A likely owner was the lock's only holder in the report that is said to have seen it.
 14. A likely owner is never a thread that the same dump shows whole.
 15. A blocker never clears when it blames some threads and all of them are unmoved.
+16. No report uses a line that has a NUL byte.
 
 ## Other rules
 - Threads are grouped by their frames alone, compared byte for byte. Their states, names and locks play no part.
@@ -26,7 +27,8 @@ None.
 - A thread's held locks are reported sorted, each once.
 - Invalid UTF-8 in a thread's name or a dump's label becomes U+FFFD. In an id, a lock or a frame, it makes the line bad.
 - A byte order mark at the start of a line is ignored.
-- Half a line that isn't inside a dump is reported as a bad line, since no report would show that it was dropped.
+- Half a line that isn't inside a dump is reported as a bad line, since no report would show that it was dropped. Its problem is `unfinished`, even if it has a NUL byte.
+- A whole line with a NUL byte has the problem `nul_byte`, whatever else is wrong with it. So it never clashes with another.
 - Groups are in the order that they first appear. Blockers that hold up equally many are in the order of their first waiter.
 - A thread's locks have changed if it holds different ones, or waits for a different one. Either makes a blocker that continues and blames it `busy`.
 - triage's lines for stuck threads are in the order of each line's first thread, and give the stack's innermost frame.

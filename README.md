@@ -109,11 +109,13 @@ A Reader keeps the current dump and the previous one, with each distinct stack f
 | `waits LOCK` | The thread is waiting to take this lock. It waits for one at most. |
 | `end` | Ends the dump. |
 
+**An app must replace NULs and line breaks** in a label, a name or a frame, as with spaces, since the layout has no way to write them. What follows a line break is read as a line of its own, and could end the dump.
+
 A state is `running`, `blocked` (on a lock, a disk or the network) or `idle` (asleep, or waiting for work). A thread's `main`, `at`, `holds` and `waits` lines may come in any order. Keep ids and lock names the same from one dump to the next. A thread that waits on a condition has let go of that lock, so write neither `holds` nor `waits` for it.
 
 **A dump is cut short** if the upload ends, another dump begins or a bad line comes before its `end`. It is still reported. A last line with no line break is dropped, unless it is `end`. The last thread is counted, and the locks on its whole lines are used, but its stack is marked as cut off. So it has a group of its own, and isn't called stuck.
 
-**A bad line** is reported with its number. The lines after it are skipped until the next `dump`.
+**A bad line** is reported with its number. The lines after it are skipped until the next `dump`. Any line with a NUL byte is bad, even a comment, since a crash may leave a run of them where text was.
 
 **Two lines clash** if the second repeats an id or `main` in one dump, or `waits` in one thread. The second is a bad line, and text may have been lost anywhere between them. So the dump is cut short just before the thread that has the first, and a report can't join two dumps or two threads there.
 
@@ -193,6 +195,7 @@ The proofs cover the Stet library, from the bytes that it is given to the events
 - Each whole `dump` line gives exactly one report. Its threads come from the unbroken run of lines that follows, up to the first `end`, `dump` or bad line. It is marked as cut short exactly when that run doesn't stop at an `end`.
 - A report has one thread for each `thread` line of that run, in order, with the id, state, name, frames and locks that were written. After a clash, it has just those before the thread with the first of the two lines. Only the last thread of a cut dump is marked as cut off, and no half line is used.
 - A line is bad exactly when the layout says so, as when an id repeats. It is reported with its number and problem, unless lines are already being skipped.
+- No report uses a line that has a NUL byte.
 
 **What a report says about those threads**
 

@@ -44,6 +44,9 @@ pub fn parse(line: [u8]) -> Line fails Problem {
   claim if succeeds { meaning.of_text(line) == meaning.of_line(result) }
   claim if fails problem { meaning.of_text(line) == :bad(problem) }
 
+  // A crash may leave NULs over any number of lines, so even a comment could hide a `dump`.
+  if line.has(0) { fail :nul_byte }
+
   text = (line.strip_prefix(byte_order_mark) else line).trim()
   if text.is_empty() or text.starts_with("#") { return :blank }
 

@@ -69,7 +69,7 @@ func TestThreadsGroupsAndBadLines(t *testing.T) {
 
 // The proofs stop at the JSON, so this checks that all of a large report gets through it.
 func TestEveryLineOfALargeDumpReachesGo(t *testing.T) {
-	const odd = "\"\\<&\x00\x1b\u2028\U0001f9f5"
+	const odd = "\"\\<&\x01\x1b\u2028\U0001f9f5"
 	var text strings.Builder
 	var threads []Thread
 	var groups []Group
