@@ -40,6 +40,13 @@ Over several dumps, a thread that spins with a lock looks like this:
 
 A blocker's line has its [trend](#following-blockers), and one that is a thread has its stack below. Stuck threads that wait for a lock are only counted there. The others get a line for each stack, with the smallest of their counts of dumps.
 
+A main thread that waits for no lock gets the first of these lines if it is stuck, or else the second if its state is `blocked`. They give its innermost frame, if it has any:
+
+```text
+  main thread stuck for 2 dumps at read: ui #1
+  main thread blocked at read: ui #1
+```
+
 If a dump is cut before a lock's owner, the blocker's line and the main thread's name the [likely owner](#likely-owners):
 
 ```text

@@ -55,9 +55,23 @@ func (p printer) printMain() {
 		blocker := p.Blockers[*p.Main.Blocker]
 		p.line("  main thread held up by %s%s", p.describe(blocker), likelyOwner(blocker))
 		p.printWaits(p.Main.Chain)
+	} else {
+		p.printMainWithoutWait()
 	}
 	if len(p.Main.WaitingBehind) > 0 {
 		p.line("  waiting behind the main thread: %s", p.names(p.Main.WaitingBehind))
+	}
+}
+
+// printMainWithoutWait says if the main thread hangs on something other than a lock.
+func (p printer) printMainWithoutWait() {
+	main := p.Main.Thread
+	thread := p.Threads[main]
+	at := slices.IndexFunc(p.Stuck, func(stuck threaddump.Stuck) bool { return stuck.Thread == main })
+	if at >= 0 {
+		p.line("  main thread stuck for %d dumps%s: %s", p.Stuck[at].Dumps, p.place(thread.Group), p.name(main))
+	} else if thread.State == threaddump.Blocked {
+		p.line("  main thread blocked%s: %s", p.place(thread.Group), p.name(main))
 	}
 }
 
@@ -126,12 +140,17 @@ func (p printer) printStuck() {
 	}
 
 	for _, group := range groups {
-		place := ""
-		if frames := p.Groups[group].Stack.Frames; len(frames) > 0 {
-			place = " at " + frames[0]
-		}
-		p.line("  %s stuck for %d dumps%s: %s", count(len(threads[group])), dumps[group], place, p.names(threads[group]))
+		p.line("  %s stuck for %d dumps%s: %s",
+			count(len(threads[group])), dumps[group], p.place(group), p.names(threads[group]))
 	}
+}
+
+// place gives the group's innermost frame, if it has any.
+func (p printer) place(group int) string {
+	if frames := p.Groups[group].Stack.Frames; len(frames) > 0 {
+		return " at " + frames[0]
+	}
+	return ""
 }
 
 // printGroups prints each stack once, with the commonest first.
