@@ -98,7 +98,7 @@ func show(events []threaddump.Event, err error) {
 }
 ```
 
-Use one Reader for each frozen process, and give it the uploads oldest first. A chunk may stop at any byte. Call `EndUpload` after each upload, so that half a line can't run into the next one.
+Use one Reader for each frozen process, and give it the uploads oldest first. A chunk may stop at any byte, and may be a whole stored upload: one call needs no more of `MaxMemory` than the same text does in pieces of 64 KiB, and no other caller's text gets into the middle of it. The events that it returns are in Go's heap, which `MaxMemory` doesn't limit. Call `EndUpload` after each upload, so that half a line can't run into the next one.
 
 A Reader keeps the current dump and the previous one, with each distinct stack folded, and the previous report's blockers, with their likely owners' whole ids. Three dumps of 300,000 threads with 20 frames each, 1 GB in all, took `triage` 8 s and 0.7 GB when they had 100 distinct stacks, and 32 s and 5.4 GB when no two stacks were alike. The layout has no size limits, so set `MaxMemory` if uploads come from strangers.
 
@@ -229,6 +229,6 @@ It is also proved that reading always finishes and never panics, short of 2^63 l
 - They rest on Stet's standard library, and on the rules as they are written out in [core/meaning.stet](core/meaning.stet), [written.stet](core/written.stet), [transcript.stet](core/transcript.stet), [stillness.stet](core/stillness.stet), [continuity.stet](core/continuity.stet) and beside the code. Tests check those against examples, and against slow models on generated uploads that may be cut short.
 - They speak only of the threads that were read. In a cut dump, a lock's "only holder" may share it with a thread that was lost. That goes for known owners, deadlocks and likely owners alike.
 - A dump is what the text says it is. If text is lost from the middle of an upload, and no bad line shows it, two dumps or two threads are read as one, and may show a deadlock that never existed. It is only tested that when one loss does cause a bad line, no report mixes two dumps or two threads. Even then, a loss that leaves just the `end` of `at Http.send` makes the dump look whole, so a blocker may wrongly clear.
-- They say nothing of how much time or memory a call takes. Tests check that time and output stay in proportion to uploads of many shapes, and that memory doesn't grow with the number of dumps. If a call needs more than `MaxMemory`, Go gets an error, that call's reports are lost and the Reader is closed. A call holds all the reports that it returns, so push a long upload in small chunks.
+- They say nothing of how much time or memory a call takes. Tests check that time and output stay in proportion to uploads of many shapes, and that memory doesn't grow with the number of dumps. If a call needs more than `MaxMemory`, Go gets an error, that call's reports are lost and the Reader is closed.
 
-**Only tested:** the order of groups, and of blockers that hold up equally many; that a blocker never has two that it could continue; the JSON and Go code that carry events to a caller, including concurrent callers and the memory limit; and `triage`. The order of deadlocks, and which thread of a cycle comes first, are checked only by examples.
+**Only tested:** the order of groups, and of blockers that hold up equally many; that a blocker never has two that it could continue; the JSON and Go code that carry events to a caller, including concurrent callers, the memory limit and how `Push` splits a large chunk; and `triage`. The order of deadlocks, and which thread of a cycle comes first, are checked only by examples.

@@ -11,6 +11,7 @@ package threaddump
 import "C"
 
 import (
+	"bytes"
 	_ "embed"
 	"encoding/json"
 	"errors"
@@ -65,21 +66,51 @@ func NewReader(options Options) (*Reader, error) {
 }
 
 // Push reads the next bytes of an upload, which may stop anywhere. It returns
-// an Event for each dump that ended in them, and for each bad line.
+// an Event for each dump that ended in them, and for each bad line. A chunk of
+// any size needs no more of MaxMemory than it would in pieces of 64 KiB, and no
+// other call comes in the middle of it.
 func (r *Reader) Push(chunk []byte) ([]Event, error) {
-	bytes := C.threaddump_Bytes{
-		data: (*C.uint8_t)(unsafe.SliceData(chunk)),
-		size: C.size_t(len(chunk)),
+	r.mutex.Lock()
+	defer r.mutex.Unlock()
+
+	all := []Event{}
+	for _, piece := range split(chunk) {
+		text := C.threaddump_Bytes{
+			data: (*C.uint8_t)(unsafe.SliceData(piece)),
+			size: C.size_t(len(piece)),
+		}
+		events, err := r.events(func(result *C.threaddump_Text) C.threaddump_TryStatus {
+			return C.threaddump_try_push(&r.state.heap, &r.state.reader, text, result)
+		})
+		if err != nil {
+			return nil, err
+		}
+		all = append(all, events...)
 	}
-	return r.events(func(result *C.threaddump_Text) C.threaddump_TryStatus {
-		return C.threaddump_try_push(&r.state.heap, &r.state.reader, bytes, result)
-	})
+	return all, nil
+}
+
+// split cuts a chunk at the last line break in each 64 KiB, since the library
+// holds all the events of a piece at once. It cuts no line, which the library
+// would have to copy, even if that were a long comment or a run of NULs.
+func split(chunk []byte) (pieces [][]byte) {
+	const size = 64 << 10
+	start := 0
+	for from := 0; from+size < len(chunk); from += size {
+		if at := bytes.LastIndexByte(chunk[from:from+size], '\n'); at >= 0 {
+			pieces = append(pieces, chunk[start:from+at+1])
+			start = from + at + 1
+		}
+	}
+	return append(pieces, chunk[start:])
 }
 
 // EndUpload ends the upload, and reports a dump that is still open as cut
 // short. The Reader can then be given the next upload, whose first dump is
 // compared with the last of this one.
 func (r *Reader) EndUpload() ([]Event, error) {
+	r.mutex.Lock()
+	defer r.mutex.Unlock()
 	return r.events(func(result *C.threaddump_Text) C.threaddump_TryStatus {
 		return C.threaddump_try_end_upload(&r.state.heap, &r.state.reader, result)
 	})
@@ -92,10 +123,9 @@ func (r *Reader) Close() {
 	r.free()
 }
 
-// events calls an export that returns events as JSON, and decodes them.
+// events calls an export that returns events as JSON, and decodes them. The
+// caller holds the mutex.
 func (r *Reader) events(export func(*C.threaddump_Text) C.threaddump_TryStatus) ([]Event, error) {
-	r.mutex.Lock()
-	defer r.mutex.Unlock()
 	if r.state == nil {
 		return nil, ErrClosed
 	}
