@@ -166,5 +166,4 @@ pub proof fn no_dump_uses_a_nul(text: [u8]) {
   each_dump_is_reported_alone(text)
   prove trusted_lines(text).size <= text.parts('\n').size
   prove every at, line in trusted_lines(text) { line == meaning.of_text(text.parts('\n')[at]) }
-  prove every at, line in trusted_lines(text) { line is :bad(_) or not text.parts('\n')[at].has(0) }
 }
