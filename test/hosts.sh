@@ -6,10 +6,12 @@ set -e
 stet build hosts/bridge.stet --lib c --name threaddump -o hosts/go/lib
 cd hosts/go
 go vet ./...
-go test -race -count=1 ./...
 
-# This one is left out of that run, since the race detector would swamp the times that it compares.
-go test -count=1 -run TestTimeIsInProportion ./cmd/triage
+# These run apart, since the race detector would swamp the times that the first compares, and make
+# the second's 28 MB take half a minute.
+large='TestTimeIsInProportion|TestAStoredUploadIsReadInOneCall'
+go test -race -count=1 -skip "$large" ./...
+go test -count=1 -run "$large" ./...
 
 work=$(mktemp -d)
 trap 'rm -r "$work"' EXIT
