@@ -33,3 +33,5 @@ None.
 - A thread's locks have changed if it holds different ones, or waits for a different one. Either makes a blocker that continues and blames it `busy`.
 - triage's lines for stuck threads are in the order of each line's first thread, and give the stack's innermost frame.
 - triage's `cleared` line doesn't name a likely owner.
+- triage says `main thread blocked` of a main thread that is cut off too, though its `waits` line may have been lost.
+- If a call runs out of memory, it returns no events, even for the dumps that it had already read.
