@@ -47,7 +47,7 @@ A main thread that waits for no lock gets the first of these lines if it is stuc
   main thread blocked at read: ui #1
 ```
 
-If a dump is cut before a lock's owner, the blocker's line and the main thread's name the [likely owner](#likely-owners):
+If a dump is cut before a lock's owner, the blocker's line and the main thread's name the [likely owner](#likely-owners), which a `cleared` line leaves out:
 
 ```text
   main thread held up by the unknown owner of pool, likely evictor #3, seen 1 dump ago
@@ -184,6 +184,8 @@ In JSON it is `"likely_owner":{"dumps_ago":1,"thread":1,"id":"3","name":"evictor
 - **"Behind the main thread" means both directions:** the waits that hold it up, and the threads that queue up after it.
 - **No chain goes through a lock with several holders,** since a dump doesn't say whether a waiter needs all of them to let go, or any one. So a real deadlock on a read lock shows only as a blocker, as when two readers both wait to write. And a cut dump may report a cycle through a lock whose second holder was cut off.
 - **Stuck means unchanged in two dumps in a row.** The time between them plays no part, so the same dump pushed twice makes every working thread appear stuck.
+- **A thread that is missing or cut off in one dump starts its counts again,** so one cut dump can hide how long a hang has lasted.
+- **A hung thread that was cut off in the previous dump isn't unmoved,** so it may be called cleared.
 - **The previous dump is the last one that was reported.** A dump whose `dump` line is damaged is skipped, so a thread that moved in it and came back appears stuck.
 - **A clash drops the threads in doubt,** even if they were really from one dump and deadlocked.
 - **`end` has no label or count, so lost text may go unnoticed.** If an app is killed in the middle of a line and then appends its next dump, and nothing clashes, the two are read as one and may show a false deadlock. An app that restarts should begin a new upload.
