@@ -2,7 +2,7 @@
 // appends the next. A crash may also leave NULs in their place.
 
 import threaddump { Report }
-import ./helpers { events_of, reports_of }
+import ./helpers { bad_lines_among, events_of, read_upload, reports_among }
 
 // With so few names, the dumps share some of their ids and locks, in any order.
 type Name = a | b | c | d
@@ -48,16 +48,14 @@ test "once lost text is noticed, no report mixes two dumps or two threads" (
   start: u8,
 ) {
   upload = write("x", first) + write("y", second)
-  wholes = reports_of(upload)
+  wholes = read_upload(upload)
   from = Int(start) % upload.size
   for to in from..upload.size {
     events = events_of(concat([upload[..from], upload[to..]]))
 
     // Otherwise what's left follows the layout, and no reader could tell that text was lost.
-    if events.any(event => event is :bad_line(_)) {
-      for event in events {
-        if event is :report(report) { expect wholes.any(whole => is_start_of(report, whole)) }
-      }
+    if not bad_lines_among(events).is_empty() {
+      for report in reports_among(events) { expect wholes.any(whole => is_start_of(report, whole)) }
     }
   }
 }
@@ -68,21 +66,14 @@ test "wherever NULs cover text, it's noticed, and no report uses them or mixes t
   start: u8,
 ) {
   upload = "# a comment\n" + write("x", first) + write("y", second)
-  wholes = reports_of(upload)
+  wholes = read_upload(upload)
   from = Int(start) % upload.size
   for to in from + 1..=upload.size {
     events = events_of(concat([upload[..from], "\0".repeat(to - from), upload[to..], "\n"]))
     line = upload[..from].count("\n") + 1
-    expect events.filter_map(event => if event is :bad_line(bad) {
-      (bad.number, bad.problem)
-    } else {
-      none
-    }) == [(line, :nul_byte)]
-
-    for event in events {
-      if event is :report(report) {
-        expect wholes.any(whole => whole.label == report.label and is_start_of(report, whole))
-      }
+    expect bad_lines_among(events).map(bad => (bad.number, bad.problem)) == [(line, :nul_byte)]
+    for report in reports_among(events) {
+      expect wholes.any(whole => whole.label == report.label and is_start_of(report, whole))
     }
   }
 }

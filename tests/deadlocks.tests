@@ -1,10 +1,10 @@
-import ./helpers { events_of, report_of, reports_of }
+import ./helpers { events_of, read_damaged_dump, read_upload, read_whole_dump, reports_among }
 
 const first_half = "thread 1 blocked\nholds a\nwaits b\n"
 const second_half = "thread 2 blocked\nholds b\nwaits a\n"
 
 test "each cycle is reported once, in the order of its waits" {
-  report = report_of(
+  report = read_whole_dump(
     "thread 0 blocked;holds a;waits c;thread 1 blocked;holds b;waits a;"
       + "thread 2 blocked;holds c;waits b;thread 3 blocked;waits a;"
       + "thread 4 blocked;holds x;waits y;thread 5 blocked;holds y;waits x"
@@ -14,13 +14,13 @@ test "each cycle is reported once, in the order of its waits" {
 }
 
 test "a thread that waits for its own lock is deadlocked" {
-  expect report_of("thread 1 blocked;holds a;waits a").deadlocks == [[0]]
+  expect read_whole_dump("thread 1 blocked;holds a;waits a").deadlocks == [[0]]
 }
 
 test "waits from different dumps never make a cycle" {
   between = each("end\ndump\n", "dump\n", "dmup\n", "end\n", "at fdump\nthread 1 running\n")
-  for event in events_of("dump\n{first_half}{between}{second_half}end\n") {
-    if event is :report(report) { expect report.deadlocks.is_empty() }
+  for report in reports_among(events_of("dump\n{first_half}{between}{second_half}end\n")) {
+    expect report.deadlocks.is_empty()
   }
 }
 
@@ -31,21 +31,21 @@ test "a cycle isn't reported if a later line shows that its threads may have run
     "dump\nthread 1 blocked\nwaits a\nat fthread 2 blocked\nholds a\nwaits b\nend\n",
   )
 
-  [:report(report), :bad_line(_)] = events_of(upload) else panic("the last thread has a bad line")
+  (report, _) = read_damaged_dump(upload)
   expect report.deadlocks.is_empty()
 }
 
 test "a cycle in a dump that's cut short is reported" {
-  expect reports_of("dump\n{first_half}{second_half}at Sto")[0].deadlocks == [[0, 1]]
+  expect read_upload("dump\n{first_half}{second_half}at Sto")[0].deadlocks == [[0, 1]]
 }
 
 test "a cut in a lock's name doesn't make a cycle" {
   upload = "dump\n{first_half}thread 2 blocked\nholds b\nwaits ab\nend\n"
-  for event in events_of(upload[..each(0..=upload.size)]) {
-    if event is :report(report) { expect report.deadlocks.is_empty() }
+  for report in reports_among(events_of(upload[..each(0..=upload.size)])) {
+    expect report.deadlocks.is_empty()
   }
 }
 
 test "a lock with several holders isn't part of a deadlock" {
-  expect report_of("{first_half}{second_half}thread 3 running;holds a").deadlocks.is_empty()
+  expect read_whole_dump("{first_half}{second_half}thread 3 running;holds a").deadlocks.is_empty()
 }

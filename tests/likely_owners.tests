@@ -1,7 +1,7 @@
 // Names the likely owner of a lock in a cut dump. A semicolon stands for a line break.
 
 import threaddump { LikelyOwner }
-import ./helpers { events_of, reports_on }
+import ./helpers { events_of, read_series, reports_among }
 
 const waiter = "thread 1 blocked ui;main;waits pool"
 const evictor = "thread 3 running evictor"
@@ -10,7 +10,7 @@ const dump_b = waiter
 
 // Sums up each likely owner in any of the reports, which are numbered from 1.
 fn likely_owners(dumps: [Text]) -> List<Text> {
-  reports = reports_on(dumps)
+  reports = read_series(dumps)
   var lines = List<Text>()
   for at, report in reports {
     for blocker in report.blockers {
@@ -32,14 +32,14 @@ fn likely_owners(dumps: [Text]) -> List<Text> {
 
 test "a lock's only holder in the previous dump is its likely owner, and isn't blamed" {
   expect likely_owners([dump_a, dump_b]) == ["2: pool by #3, 1 ago"]
-  blocker = reports_on([dump_a, dump_b])[1].blockers[0]
+  blocker = read_series([dump_a, dump_b])[1].blockers[0]
   expect blocker.trend == :unsure and blocker.dumps == 1 and blocker.threads.is_empty()
 }
 
 test "a blocker that continues keeps its likely owner, seen one more dump ago" {
   dumps = [dump_a, dump_b, dump_b]
   expect likely_owners(dumps) == ["2: pool by #3, 1 ago", "3: pool by #3, 2 ago"]
-  blocker = reports_on(dumps)[2].blockers[0]
+  blocker = read_series(dumps)[2].blockers[0]
   expect blocker.trend == :lasting and blocker.dumps == 2
 }
 
@@ -88,14 +88,14 @@ test "each blocker keeps its own likely owner when their order changes" {
 }
 
 test "a likely owner has the name that it was seen with" {
-  report = reports_on([dump_a, "{waiter};thread 3 running renamed"])[1]
+  report = read_series([dump_a, "{waiter};thread 3 running renamed"])[1]
   expect report.blockers[0].likely_owner?.name == "evictor"
 }
 
 test "an id or a name is shortened only if it has over 200 characters" {
   full = each("x", "é", "🧵").repeat(200)
   dumps: List<Text> = ["thread 1 idle;thread {full}1 running {full};holds pool;end", dump_b, dump_b]
-  expect reports_on(dumps)[2].blockers[0].likely_owner
+  expect read_series(dumps)[2].blockers[0].likely_owner
     == LikelyOwner { dumps_ago: 2, thread: 1, id: "{full}…", name: full }
 }
 
@@ -118,17 +118,14 @@ test "a thread that's shown whole is known by all of its id, and not by its name
   between = List<Text>.filled(each(0, 1, 2), dump_b)
   earlier: List<Text> = ["thread {long}1 running evictor;holds pool;end"] + between
   for id in ["{long}1", "{long}2", "{long}…", long] {
-    reports = reports_on(earlier + ["thread {id} idle renamed;{waiter}"])
+    reports = read_series(earlier + ["thread {id} idle renamed;{waiter}"])
     expect (reports[earlier.size].blockers[0].likely_owner is none) == (id == "{long}1")
   }
 }
 
 // How many dumps ago each blocker's likely owner was seen, for one upload.
 fn ages_in(upload: Str) -> List<Int?> {
-  reports = events_of(upload.replace(";", "\n")).filter_map(event => {
-    if event is :report(report) { copy report } else { none }
-  })
-
+  reports = reports_among(events_of(upload))
   reports.flat_map(report => report.blockers.map(blocker => blocker.likely_owner?.dumps_ago))
 }
 

@@ -1,8 +1,8 @@
 import threaddump { MainThread }
-import ./helpers { report_of }
+import ./helpers { read_whole_dump }
 
 test "the main thread's chain is followed both ways" {
-  report = report_of(
+  report = read_whole_dump(
     "thread 0 running;holds net;thread 1 blocked;holds db;waits net;"
       + "thread 2 blocked;main;holds ui;waits db;thread 3 blocked;holds a;waits ui;"
       + "thread 4 blocked;waits a;thread 5 blocked;waits db"
@@ -13,7 +13,7 @@ test "the main thread's chain is followed both ways" {
 }
 
 test "a chain goes around a deadlock once" {
-  report = report_of(
+  report = read_whole_dump(
     "thread 0 blocked;main;waits a;thread 1 blocked;holds a;waits b;thread 2 blocked;holds b;waits a"
   )
 
@@ -21,17 +21,18 @@ test "a chain goes around a deadlock once" {
 }
 
 test "the main thread's blocker needn't be the worst" {
-  report =
-    report_of("thread 0 blocked;main;waits a;thread 1 blocked;waits b;thread 2 blocked;waits b")
+  report = read_whole_dump(
+    "thread 0 blocked;main;waits a;thread 1 blocked;waits b;thread 2 blocked;waits b"
+  )
   expect report.main == MainThread { thread: 0, chain: [0], blocker: 1, waiting_behind: [] }
   expect report.blockers[1].cause == :unknown_owner
 }
 
 test "a main thread that waits for no lock has no blocker" {
-  report = report_of("thread 0 running;main;holds ui;thread 1 blocked;waits ui")
+  report = read_whole_dump("thread 0 running;main;holds ui;thread 1 blocked;waits ui")
   expect report.main == MainThread { thread: 0, chain: [0], blocker: none, waiting_behind: [1] }
 }
 
 test "a thread isn't the main one just by its name" {
-  expect report_of("thread 1 running main").main is none
+  expect read_whole_dump("thread 1 running main").main is none
 }

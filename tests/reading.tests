@@ -1,5 +1,5 @@
 import threaddump { Event, Reader, Stack, Thread }
-import ./helpers { events_of, report_of, reports_of }
+import ./helpers { events_of, read_damaged_dump, read_upload, read_whole_dump }
 
 const sample = """
   # Two dumps, and the second has no end.
@@ -21,7 +21,7 @@ const sample = """
   """
 
 // Sums up each event in a few words. A semicolon stands for a line break.
-fn outline(upload: Str) -> List<Text> { events_of(upload.replace(";", "\n")).map(describe) }
+fn outline(upload: Str) -> List<Text> { events_of(upload).map(describe) }
 
 fn describe(event: Event) -> Text {
   match event {
@@ -32,7 +32,7 @@ fn describe(event: Event) -> Text {
 }
 
 test "a report has the dump's threads and stacks" {
-  report = reports_of(sample)[0]
+  report = read_upload(sample)[0]
   expect report.label == "café" and not report.is_cut_short
   expect report.threads[0] == Thread {
     id: "1",
@@ -86,7 +86,7 @@ test "the size of the chunks makes no difference to a damaged upload" (pieces: L
 }
 
 test "a lock that was entered twice is held once" {
-  expect report_of("thread 1 running;holds b;holds a;holds b").threads[0].holds == ["a", "b"]
+  expect read_whole_dump("thread 1 running;holds b;holds a;holds b").threads[0].holds == ["a", "b"]
 }
 
 test "a dump with no end is cut short" {
@@ -97,13 +97,13 @@ test "a dump with no end is cut short" {
 }
 
 test "half a line isn't read" {
-  expect reports_of("dump\nthread 1 blocked\nwaits db")[0].threads[0].waits_for is none
+  expect read_upload("dump\nthread 1 blocked\nwaits db")[0].threads[0].waits_for is none
   expect outline("dump a;thread 1 idle;thread 2 idle wor") == ["a cut at 1"]
   expect outline("dump a;end;dump b") == ["a has 0", "line 3 unfinished"]
 }
 
 test "half a stack isn't grouped with a whole one" {
-  report = reports_of("dump\nthread 1 idle\nat poll\nthread 2 idle\nat poll\n")[0]
+  report = read_upload("dump\nthread 1 idle\nat poll\nthread 2 idle\nat poll\n")[0]
   expect report.groups.map(group => group.stack)
     == [Stack { frames: ["poll"] }, Stack { frames: ["poll"], is_cut_off: true }]
 }
@@ -128,9 +128,8 @@ test "when two lines clash, the dump is cut just before the thread that has the 
     "thread 3 blocked;waits b;holds a;waits c;",
   )
 
-  [:report(report), :bad_line(_)] =
-    events_of((earlier + rest).replace(";", "\n")) else panic("no bad line")
-  expect report == reports_of(earlier.replace(";", "\n"))[0] and report.deadlocks == [[0]]
+  (report, _) = read_damaged_dump(earlier + rest)
+  expect report == read_upload(earlier)[0] and report.deadlocks == [[0]]
 }
 
 test "NULs that cover the start of a dump don't join it to the one before" {
@@ -139,8 +138,7 @@ test "NULs that cover the start of a dump don't join it to the one before" {
     + "dump 2;thread 1 blocked ui;main;waits pool;thread 3 running evictor;holds pool;end;"
 
   expect outline(upload) == ["1 cut at 1", "line 5 nul_byte", "2 has 2"]
-  [:report(report), :bad_line(bad), _] =
-    events_of(upload.replace(";", "\n")) else panic("no bad line")
+  [:report(report), :bad_line(bad), _] = events_of(upload) else panic("no bad line")
   expect report.groups[0].stack == Stack { is_cut_off: true } and report.deadlocks.is_empty()
   expect bad.message.contains("NUL")
 }

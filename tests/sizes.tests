@@ -1,7 +1,7 @@
 // Generated inputs are small, so these dumps are written by hand to be as large as real ones.
 
 import threaddump { LikelyOwner, Stack, State, Stuck, Thread }
-import ./helpers { events_of, report_of, reports_of, reports_on }
+import ./helpers { read_damaged_dump, read_series, read_upload, read_whole_dump }
 
 // A line for each number below the count. A semicolon stands for a line break.
 fn numbered(count: Size, line: fn(Size) -> Text) -> Text {
@@ -35,7 +35,7 @@ test "every line of a dump of ordinary size is in its report" {
     if thread.is_main { upload.add("  main\n") }
   }
 
-  report = reports_of("{upload}end\n")[0]
+  report = read_upload("{upload}end\n")[0]
   expect report.threads == threads
   expect report.groups.map(group => group.stack)
     == List.filled_by(300, at => Stack { frames: frames_of(at) })
@@ -48,14 +48,14 @@ test "stacks that differ only in one deep frame aren't folded, and their thread 
   upload = "dump;thread 1 running;{was};thread 2 running;{was};end;"
     + "dump;thread 1 running;{was};thread 2 running;{now};end;"
 
-  reports = reports_of(upload.replace(";", "\n"))
+  reports = read_upload(upload)
   expect reports.map(report => report.groups.size) == [1, 2]
   expect reports[1].stuck == [Stuck { thread: 0, dumps: 2 }]
 }
 
 test "a deadlock is found through any of a thread's many locks" {
   holds = numbered(2000, n => "holds l{n}")
-  report = report_of(
+  report = read_whole_dump(
     "thread 1 blocked;{holds};waits a;thread 2 blocked;holds a;waits l{each(0, 4, 999, 1999)}"
   )
 
@@ -65,15 +65,14 @@ test "a deadlock is found through any of a thread's many locks" {
 test "an id that repeats is noticed, however late it first came" {
   threads = numbered(3000, id => "thread {id} idle")
   repeated = each(0, 64, 2999)
-  upload = "dump;{threads};thread {repeated} idle;end;"
-  [:report(report), :bad_line(bad)] = events_of(upload.replace(";", "\n")) else panic("no bad line")
+  (report, bad) = read_damaged_dump("dump;{threads};thread {repeated} idle;end;")
   expect report.is_cut_short and report.threads.size == repeated
   expect bad.number == 3002 and bad.problem == :repeated_id
 }
 
 test "long words that differ only at their ends are kept apart" {
   long = "x".repeat(70_000)
-  report = report_of(
+  report = read_whole_dump(
     "thread {long}1 blocked {long};at {long}1;waits {long}1;"
       + "thread {long}2 running;at {long}2;holds {long}2"
   )
@@ -84,7 +83,7 @@ test "long words that differ only at their ends are kept apart" {
 }
 
 test "a thread is counted as stuck through hundreds of dumps" {
-  reports = reports_of("dump\nthread 1 running\nat spin\nend\n".repeat(300))
+  reports = read_upload("dump\nthread 1 running\nat spin\nend\n".repeat(300))
   for at in 1..300 {
     expect reports[at].stuck == [Stuck { thread: 0, dumps: at + 1 }]
   }
@@ -94,7 +93,7 @@ test "a thread is counted as stuck through hundreds of dumps" {
 test "a long lock name doesn't slow down the threads that are held up behind it" {
   long = "x".repeat(16_000_000)
   waiters = numbered(20_000, id => "thread {id} blocked;waits a")
-  report = report_of("thread first blocked;holds a;waits {long};{waiters}")
+  report = read_whole_dump("thread first blocked;holds a;waits {long};{waiters}")
   expect report.blockers.map(blocker => blocker.held_up.size) == [20_001]
 }
 
@@ -102,7 +101,7 @@ test "a long lock name doesn't slow down the threads that are held up behind it"
 test "a deep stack doesn't slow down the cut dumps that follow it" {
   start = "dump;thread 1 blocked;waits a;thread 2 running;holds a;"
   whole = "{start}{numbered(200_000, depth => "at f{depth}")};end;"
-  reports = reports_of((whole + start.repeat(20_000) + whole).replace(";", "\n"))
+  reports = read_upload(whole + start.repeat(20_000) + whole)
   last = reports[20_001].blockers[0]
   expect last.dumps == 20_002 and last.steady_frames == 200_000
 }
@@ -117,7 +116,7 @@ test "a large thread doesn't slow down the blockers of its many locks" {
   holds = numbered(20_000, n => "holds l{n}")
   long = "x".repeat(8_000_000)
   dumps = ["1", "1", "2"].map(id => "{waiters};thread {long}{id} running;at {long};{holds};end")
-  reports = reports_on(dumps + ["end"])
+  reports = read_series(dumps + ["end"])
   expect reports[1].blockers.all(blocker => blocker.trend == :frozen)
   expect reports[2].blockers[0].trend == if is_shared { :lasting } else { :handed_over }
   expect reports[3].cleared.size == if is_shared { 20_000 } else { 1 }
@@ -131,7 +130,7 @@ test "a large thread doesn't slow down the blockers that have it as their likely
   upload = "dump;thread {long} running {long};{holds};end;dump;{waiters};"
     + "dump;thread 1 blocked;waits l0;".repeat(20_000)
 
-  reports = reports_of(upload.replace(";", "\n"))
+  reports = read_upload(upload)
   expect reports[1].blockers.count(blocker => blocker.likely_owner?.dumps_ago == 1) == 20_000
   short = "{long[..200]}…"
   expect reports[20_001].blockers[0].likely_owner
@@ -143,7 +142,7 @@ test "a long id doesn't slow down the search for a likely owner among the whole 
   long = "x".repeat(8_000_000)
   holds = numbered(20_000, n => "holds l{n}")
   waiters = numbered(20_000, n => "thread {n} blocked;waits l{n}")
-  reports = reports_on([
+  reports = read_series([
     "thread {long}1 running;{holds};end",
     "thread {long}2 idle;{waiters}",
     "thread {long}2 idle;{waiters}",

@@ -1,11 +1,10 @@
 import threaddump { Stuck }
-import ./helpers { events_of, reports_of }
+import ./helpers { events_of, read_upload }
 
 // The stuck threads of each report. A semicolon stands for a line break, and a bar for the end of
 // one dump and the start of another.
 fn stuck_in(dumps: Str) -> List<List<Stuck>> {
-  upload = "dump;{dumps}".replace("|", ";end;dump;").replace(";", "\n")
-  reports_of(upload).map(report => report.stuck)
+  read_upload("dump;{dumps}".replace("|", ";end;dump;")).map(report => report.stuck)
 }
 
 const spinning = "thread 1 running worker;at spin"
@@ -52,6 +51,6 @@ test "in a dump that's cut short, only the threads that were read whole can be s
 test "a dump whose first line is bad is skipped, and the next is compared with the last reported" {
   upload = "dump;{spinning};end;dmup;{spinning};at deeper;end;dump;{spinning};end;"
   [:report(_), :bad_line(bad), :report(last)] =
-    events_of(upload.replace(";", "\n")) else panic("the second dump should be skipped")
+    events_of(upload) else panic("the second dump should be skipped")
   expect bad.number == 5 and last.stuck == [Stuck { thread: 0, dumps: 2 }]
 }

@@ -1,6 +1,6 @@
 // Follows blockers from dump to dump. A semicolon stands for a line break.
 
-import ./helpers { events_of, reports_on }
+import ./helpers { events_of, read_series }
 
 const waiter = "thread 1 blocked;at borrow;waits pool"
 const owner = "thread 3 running;holds pool;at get:5;at evict:1;at run"
@@ -8,7 +8,7 @@ const dump_a = "{waiter};{owner};end"
 
 // Sums up each blocker of the last dump in a few words, and then each that has cleared.
 fn outline(dumps: [Text]) -> List<Text> {
-  report = reports_on(dumps)[dumps.size - 1]
+  report = read_series(dumps)[dumps.size - 1]
   lines = report.blockers.map(blocker => {
     ids = blocker.threads.map(at => copy report.threads[at].id).sorted().join("+")
     var text = "{blocker.lock else ids} {blocker.trend.name} for {blocker.dumps}"
@@ -110,7 +110,7 @@ test "a deadlock doesn't continue if any id or wait differs" {
     first.replace("holds a;", "").replace("end", "thread 3 blocked;holds a;holds d;waits b;end"),
   )
 
-  expect reports_on([first, second])[1].blockers.map(blocker => (blocker.cause, blocker.continues))
+  expect read_series([first, second])[1].blockers.map(blocker => (blocker.cause, blocker.continues))
     == [(:deadlock, none)]
 }
 
@@ -170,7 +170,7 @@ test "a blocker is new after a whole dump with no threads" {
 // The steady frames of thread 3 in each report. A stack with no `end` is cut off.
 fn steady_in(stacks: [Text]) -> List<Size?> {
   dumps = stacks.map(stack => "{waiter};thread 3 running;holds pool;{stack}")
-  reports_on(dumps).map(report => report.blockers[0].steady_frames)
+  read_series(dumps).map(report => report.blockers[0].steady_frames)
 }
 
 test "a frame that was once left is never steady again" {
@@ -214,6 +214,6 @@ test "a dump that a bad line or a clash cuts short has no new or cleared blocker
   bad = each("junk", "thread 5 idle")
   upload = "dump;{dump_a};dump;thread 4 blocked;waits x;thread 5 idle;{bad};end;"
   [:report(_), :report(cut), :bad_line(_)] =
-    events_of(upload.replace(";", "\n")) else panic("the second dump should be cut")
+    events_of(upload) else panic("the second dump should be cut")
   expect cut.blockers.map(blocker => blocker.trend) == [:unsure] and cut.cleared.is_empty()
 }

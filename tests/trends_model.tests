@@ -2,7 +2,7 @@
 // the parts of each report that model.tests checks.
 
 import threaddump { Blocker, LikelyOwner, Report, Stack, Thread, Trend }
-import ./helpers { reports_on }
+import ./helpers { read_series }
 
 // A blocker with its report, so that its threads can be looked up.
 data Sighting { report: Report, blocker: Blocker }
@@ -217,7 +217,7 @@ test "blockers agree with the model as a process changes" (waits: [Name?; 4], st
     dumps.push(lines.join(";"))
   }
 
-  expect_followed(reports_on(dumps))
+  expect_followed(read_series(dumps))
 }
 
 // Each of three threads holds a lock and may wait, and the second dump lists them in reverse.
@@ -231,7 +231,7 @@ test "blockers agree with the model for every two ways that three threads can wa
       waits_for: choices[code / choices.size.pow(at) % choices.size],
     })
 
-    expect_followed(reports_on([
+    expect_followed(read_series([
       "{lines_of(samples[..3]).join(";")};end",
       "{lines_of(samples[3..].reversed()).join(";")};end",
     ]))
@@ -254,7 +254,7 @@ test "blockers agree with the model for every four dumps of one lock, whole or c
   choices = bodies + bodies.map(body => "{body};end")
   for code in 0..choices.size.pow(4) {
     expect_followed(
-      reports_on(List.filled_by(4, at => copy choices[code / choices.size.pow(at) % choices.size]))
+      read_series(List.filled_by(4, at => copy choices[code / choices.size.pow(at) % choices.size]))
     )
   }
 }

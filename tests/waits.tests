@@ -1,9 +1,9 @@
 import threaddump { Holder, Wait }
-import ./helpers { report_of, reports_of }
+import ./helpers { read_upload, read_whole_dump }
 
 test "a waiting thread is connected with the owner, which may come later in the dump" {
   report =
-    report_of("thread a blocked;waits db;thread b running;holds db;thread c blocked;waits db")
+    read_whole_dump("thread a blocked;waits db;thread b running;holds db;thread c blocked;waits db")
   expect report.waits == [
     Wait { thread: 0, lock: "db", owner: :known(Holder { thread: 1 }) },
     Wait { thread: 2, lock: "db", owner: :known(Holder { thread: 1 }) },
@@ -11,16 +11,17 @@ test "a waiting thread is connected with the owner, which may come later in the 
 }
 
 test "a lock whose owner is missing is unknown" {
-  report = report_of("thread a blocked;waits db;thread b running;holds db_pool;holds DB")
+  report = read_whole_dump("thread a blocked;waits db;thread b running;holds db_pool;holds DB")
   expect report.waits == [Wait { thread: 0, lock: "db", owner: :unknown }]
 }
 
 test "an owner isn't carried over from the previous dump" {
-  reports = reports_of("dump\nthread a running\nholds db\nend\ndump\nthread b blocked\nwaits db\n")
+  reports = read_upload("dump\nthread a running\nholds db\nend\ndump\nthread b blocked\nwaits db\n")
   expect reports[1].waits == [Wait { thread: 0, lock: "db", owner: :unknown }]
 }
 
 test "no owner is picked from several holders" {
-  report = report_of("thread a blocked;waits db;thread b running;holds db;thread c idle;holds db")
+  report =
+    read_whole_dump("thread a blocked;waits db;thread b running;holds db;thread c idle;holds db")
   expect report.waits == [Wait { thread: 0, lock: "db", owner: :several }]
 }
