@@ -21,7 +21,7 @@ const sample = """
   """
 
 // Sums up each event in a few words. A semicolon stands for a line break.
-fn outline(upload: Str) -> List<Text> { events_of(upload).map(describe) }
+fn event_summaries(upload: Str) -> List<Text> { events_of(upload).map(describe) }
 
 fn describe(event: Event) -> Text {
   match event {
@@ -90,16 +90,16 @@ test "a lock that was entered twice is held once" {
 }
 
 test "a dump with no end is cut short" {
-  expect outline("dump a;thread 1 idle;") == ["a cut at 1"]
-  expect outline("dump a;thread 1 idle;dump b;end;") == ["a cut at 1", "b has 0"]
-  expect outline("dump a;thread 1 idle;end") == ["a has 1"]
-  expect outline("") == []
+  expect event_summaries("dump a;thread 1 idle;") == ["a cut at 1"]
+  expect event_summaries("dump a;thread 1 idle;dump b;end;") == ["a cut at 1", "b has 0"]
+  expect event_summaries("dump a;thread 1 idle;end") == ["a has 1"]
+  expect event_summaries("") == []
 }
 
 test "half a line isn't read" {
   expect read_upload("dump\nthread 1 blocked\nwaits db")[0].threads[0].waits_for is none
-  expect outline("dump a;thread 1 idle;thread 2 idle wor") == ["a cut at 1"]
-  expect outline("dump a;end;dump b") == ["a has 0", "line 3 unfinished"]
+  expect event_summaries("dump a;thread 1 idle;thread 2 idle wor") == ["a cut at 1"]
+  expect event_summaries("dump a;end;dump b") == ["a has 0", "line 3 unfinished"]
 }
 
 test "half a stack isn't grouped with a whole one" {
@@ -116,8 +116,9 @@ test "a bad line cuts its dump short, and reading goes on at the next dump" {
     ("waits b", "second_wait", 0),
   )
 
-  expect outline("dump a;thread 1 blocked;main;waits a;{line};junk;thread 3 idle;end;dump b;end;")
-    == ["a cut at {kept}", "line 5 {problem}", "b has 0"]
+  expect event_summaries(
+    "dump a;thread 1 blocked;main;waits a;{line};junk;thread 3 idle;end;dump b;end;"
+  ) == ["a cut at {kept}", "line 5 {problem}", "b has 0"]
 }
 
 test "when two lines clash, the dump is cut just before the thread that has the first" {
@@ -137,23 +138,23 @@ test "NULs that cover the start of a dump don't join it to the one before" {
   upload = "dump 1;thread 1 blocked;holds a;waits b;{damaged};thread 2 blocked;holds b;waits a;end;"
     + "dump 2;thread 1 blocked ui;main;waits pool;thread 3 running evictor;holds pool;end;"
 
-  expect outline(upload) == ["1 cut at 1", "line 5 nul_byte", "2 has 2"]
+  expect event_summaries(upload) == ["1 cut at 1", "line 5 nul_byte", "2 has 2"]
   [:report(report), :bad_line(bad), _] = events_of(upload) else panic("no bad line")
   expect report.groups[0].stack == Stack { is_cut_off: true } and report.deadlocks.is_empty()
   expect bad.message.contains("NUL")
 }
 
 test "a line with a NUL is skipped after a bad line, and is half a line if it has no break" {
-  expect outline("junk;dump a\0;end;dump b;end;") == ["line 1 unknown_keyword", "b has 0"]
+  expect event_summaries("junk;dump a\0;end;dump b;end;") == ["line 1 unknown_keyword", "b has 0"]
   last = each("end\0", "\0\0", "# \0")
-  expect outline("dump a;thread 1 idle;{last}") == ["a cut at 1"]
-  expect outline("dump a;end;{last}") == ["a has 0", "line 3 unfinished"]
+  expect event_summaries("dump a;thread 1 idle;{last}") == ["a cut at 1"]
+  expect event_summaries("dump a;end;{last}") == ["a has 0", "line 3 unfinished"]
 }
 
 test "a line that's out of place is bad" {
   detail = each("at f", "holds a", "waits a", "main")
-  expect outline("dump a;{detail};") == ["a cut at 0", "line 2 outside_thread"]
-  expect outline("dump a;end;{each(detail, "end", "thread 1 idle")};")
+  expect event_summaries("dump a;{detail};") == ["a cut at 0", "line 2 outside_thread"]
+  expect event_summaries("dump a;end;{each(detail, "end", "thread 1 idle")};")
     == ["a has 0", "line 3 outside_dump"]
 }
 

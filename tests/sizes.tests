@@ -106,7 +106,8 @@ test "a deep stack doesn't slow down the cut dumps that follow it" {
   expect last.dumps == 20_002 and last.steady_frames == 200_000
 }
 
-// The same goes for comparing its stack, or reading its id, once for each lock.
+// If the thread's stack were compared, or its id read, once for each lock, this would run into the
+// test's time limit.
 test "a large thread doesn't slow down the blockers of its many locks" {
   is_shared = each(false, true)
   waiters = numbered(
@@ -122,7 +123,8 @@ test "a large thread doesn't slow down the blockers of its many locks" {
   expect reports[3].cleared.size == if is_shared { 20_000 } else { 1 }
 }
 
-// The same goes for copying its id and name, or finding the holders, for each lock or cut dump.
+// If the thread's id and name were copied, or the holders found, for each lock or cut dump, this
+// would run into the test's time limit.
 test "a large thread doesn't slow down the blockers that have it as their likely owner" {
   long = "x".repeat(8_000_000)
   holds = numbered(20_000, n => "holds l{n}")
@@ -137,7 +139,8 @@ test "a large thread doesn't slow down the blockers that have it as their likely
     == LikelyOwner { dumps_ago: 20_001, thread: 0, id: short, name: short }
 }
 
-// The same goes for comparing its id with a later dump's, once for each lock.
+// If the likely owner's id were compared with a later dump's once for each lock, this would run
+// into the test's time limit.
 test "a long id doesn't slow down the search for a likely owner among the whole threads" {
   long = "x".repeat(8_000_000)
   holds = numbered(20_000, n => "holds l{n}")
