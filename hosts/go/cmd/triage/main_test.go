@@ -1,10 +1,8 @@
 package main
 
 import (
-	"bufio"
 	"encoding/json"
 	"errors"
-	"fmt"
 	"io"
 	"os"
 	"path/filepath"
@@ -16,13 +14,6 @@ import (
 )
 
 const example = "../../../../examples/freeze.txt"
-
-func runTriage(asJSON bool, stdin io.Reader, paths ...string) (out, log string, err error) {
-	var outText, logText strings.Builder
-	t := triage{out: bufio.NewWriter(&outText), log: &logText, asJSON: asJSON}
-	err = t.run(paths, stdin)
-	return outText.String(), logText.String(), err
-}
 
 func TestExample(t *testing.T) {
 	want, err := os.ReadFile("testdata/freeze.out")
@@ -47,10 +38,18 @@ func TestJSONHasALineForEachDumpOfEachFile(t *testing.T) {
 	}
 }
 
+func TestJSONHasALikelyOwnerOnlyWhereThereIsOne(t *testing.T) {
+	out := outputFor(t, true, evictorLost+evictorHolds+evictorLost)
+	const want = `"likely_owner":{"dumps_ago":1,"thread":1,"id":"3","name":"evictor"}`
+	if !strings.Contains(out, want) || strings.Count(out, "likely_owner") != 1 {
+		t.Error(out)
+	}
+}
+
 func TestOtherBlockersAndABadLine(t *testing.T) {
 	upload := "dump;thread 1 idle \x1b[2J;main;holds ui;holds db;thread 2 blocked;waits db;" +
 		"thread 3 blocked;waits ui;thread 4 blocked;waits x;thread 5 idle;holds db;holds x;junk;"
-	out, log, err := runTriage(false, strings.NewReader(strings.ReplaceAll(upload, ";", "\n")))
+	out, log, err := runTriage(false, strings.NewReader(withLineBreaks(upload)))
 	for _, want := range []string{
 		"waiting behind the main thread: #3\n",
 		"1 thread held up by the holders of db: \ufffd[2J #1, #5 (unsure; 0 of them stuck)\n",
@@ -73,19 +72,5 @@ func TestReadErrors(t *testing.T) {
 	}
 	if _, _, err := runTriage(false, nil, filepath.Join(t.TempDir(), "none")); !errors.Is(err, os.ErrNotExist) {
 		t.Error(err)
-	}
-}
-
-func TestALongNameIsNotRepeatedForEachSharedLock(t *testing.T) {
-	upload := "dump\nthread first running " + strings.Repeat("é", 10_000) + "\n"
-	var others string
-	for n := range 500 {
-		upload += fmt.Sprintf("holds l%d\n", n)
-		others += fmt.Sprintf("thread %d blocked\nholds l%d\nwaits l%d\n", n, n, n)
-	}
-	out, _, err := runTriage(false, strings.NewReader(upload+others+"end\n"))
-	want := "held up by the holders of l499: " + strings.Repeat("é", 200) + "… #first, #499 (unsure; 0 of them stuck)\n"
-	if !strings.Contains(out, want) || err != nil {
-		t.Errorf("printed %d bytes for %d, and not %q: %v", len(out), len(upload+others), want, err)
 	}
 }

@@ -7,8 +7,7 @@ import (
 )
 
 // A hub is one thread whose every text may be long, as may the lock LONG. These
-// are the ways that a chain of waits can end at it. A semicolon stands for a
-// line break.
+// are the ways that a chain of waits can end at it.
 var hubs = map[string]string{
 	"running":        "holds LONG;",
 	"deadlocked":     "holds LONG;waits LONG;",
@@ -63,17 +62,9 @@ func forEachShape(t *testing.T, test func(*testing.T, shape)) {
 	}
 }
 
+// expand writes out the text LONG at this size.
 func expand(textSize int, upload string) string {
-	return strings.NewReplacer(";", "\n", "LONG", strings.Repeat("x", textSize)).Replace(upload)
-}
-
-func numbered(count int, lines string) string {
-	var text strings.Builder
-	for n := range count {
-		withThis := strings.ReplaceAll(lines, "THIS", fmt.Sprint(n))
-		text.WriteString(strings.ReplaceAll(withThis, "NEXT", fmt.Sprint(n+1)))
-	}
-	return text.String()
+	return withLineBreaks(strings.ReplaceAll(upload, "LONG", strings.Repeat("x", textSize)))
 }
 
 func TestOutputIsInProportionToTheUpload(t *testing.T) {
@@ -96,7 +87,7 @@ func TestOutputIsInProportionToTheUpload(t *testing.T) {
 }
 
 func TestACutDumpsOutputDoesNotGrowWithItsLikelyOwnersName(t *testing.T) {
-	upload := "dump;thread LONG running LONG;holds pool;end;" + cutDump + cutDump
+	upload := "dump;thread LONG running LONG;holds pool;end;" + evictorLost + evictorLost
 	for _, asJSON := range []bool{false, true} {
 		cutDumpsFor := func(textSize int) string {
 			out := outputFor(t, asJSON, expand(textSize, upload))
@@ -109,5 +100,19 @@ func TestACutDumpsOutputDoesNotGrowWithItsLikelyOwnersName(t *testing.T) {
 		if short, long := cutDumpsFor(201), cutDumpsFor(50_000); short != long {
 			t.Errorf("printed %d bytes for a long name, and %d for a shorter one", len(long), len(short))
 		}
+	}
+}
+
+func TestALongNameIsNotRepeatedForEachSharedLock(t *testing.T) {
+	upload := "dump\nthread first running " + strings.Repeat("é", 10_000) + "\n"
+	var others string
+	for n := range 500 {
+		upload += fmt.Sprintf("holds l%d\n", n)
+		others += fmt.Sprintf("thread %d blocked\nholds l%d\nwaits l%d\n", n, n, n)
+	}
+	out, _, err := runTriage(false, strings.NewReader(upload+others+"end\n"))
+	want := "held up by the holders of l499: " + strings.Repeat("é", 200) + "… #first, #499 (unsure; 0 of them stuck)\n"
+	if !strings.Contains(out, want) || err != nil {
+		t.Errorf("printed %d bytes for %d, and not %q: %v", len(out), len(upload+others), want, err)
 	}
 }
