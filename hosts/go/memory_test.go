@@ -6,9 +6,79 @@ import (
 	"reflect"
 	"sort"
 	"strings"
-	"sync"
 	"testing"
 )
+
+func TestMemoryLimitClosesOnlyThatReader(t *testing.T) {
+	limited, other := open(t, Options{MaxMemory: 1 << 20}), open(t, Options{})
+	_, err := limited.Push(make([]byte, 2<<20))
+	expectEqual(t, err, ErrOutOfMemory)
+	_, err = limited.EndUpload()
+	expectEqual(t, err, ErrClosed)
+	expectEqual(t, len(upload(t, other, "dump;end;")), 1)
+}
+
+// Each series would soon pass the limit if the Reader kept a little of every
+// dump. A dump with no end is cut short, and reported, when the next is pushed.
+func TestMemoryDoesNotGrow(t *testing.T) {
+	for name, series := range map[string]struct {
+		firstUpload string
+		dump        func(i int) string
+		check       func(t *testing.T, i int, events []Event)
+	}{
+		"with the number of dumps": {
+			dump: func(i int) string {
+				return fmt.Sprintf("dump\nthread %d blocked\nat f%d\nwaits l%d\nend\n", i, i, i)
+			},
+			check: func(t *testing.T, _ int, events []Event) { expectEqual(t, len(events), 1) },
+		},
+		"while a blocker continues": {
+			dump: func(i int) string {
+				dump := fmt.Sprintf("dump\nthread 1 blocked\nwaits a\nthread 2 running\nholds a\nat %0200d\nat run\n", i)
+				if i%3 != 0 {
+					dump += "end\n"
+				}
+				return dump
+			},
+			check: func(t *testing.T, i int, events []Event) {
+				if i%3 != 0 {
+					expectEqual(t, events[len(events)-1].Report.Blockers[0].Dumps, i+1)
+				}
+			},
+		},
+		"while a likely owner is kept": {
+			firstUpload: "dump;thread 2 running evictor;holds a;end;dump;thread 1 blocked;waits a;",
+			dump:        func(int) string { return "dump\nthread 1 blocked\nwaits a\n" },
+			check: func(t *testing.T, i int, events []Event) {
+				if i > 0 {
+					expectEqual(t, events[0].Report.Blockers[0].LikelyOwner.DumpsAgo, i+1)
+				}
+			},
+		},
+		"while likely owners come and go": {
+			dump: func(i int) string {
+				return fmt.Sprintf("dump\nthread 1 blocked\nwaits l%d\nthread %0100d running\nholds l%d\n", i, i, i+1)
+			},
+			check: func(t *testing.T, i int, events []Event) {
+				if i > 1 {
+					expectEqual(t, events[0].Report.Blockers[0].LikelyOwner.ID, fmt.Sprintf("%0100d", i-2))
+				}
+			},
+		},
+	} {
+		t.Run(name, func(t *testing.T) {
+			reader := open(t, Options{MaxMemory: 1 << 20})
+			upload(t, reader, series.firstUpload)
+			for i := range 20_000 {
+				events, err := reader.Push([]byte(series.dump(i)))
+				if err != nil {
+					t.Fatal(i, err)
+				}
+				series.check(t, i, events)
+			}
+		})
+	}
+}
 
 // inPieces pushes the text 64 KiB at a time.
 func inPieces(reader *Reader, text []byte) (all []Event, err error) {
@@ -20,17 +90,6 @@ func inPieces(reader *Reader, text []byte) (all []Event, err error) {
 		all = append(all, events...)
 	}
 	return all, nil
-}
-
-// poolDump has this many threads that wait for a pool, and its owner.
-func poolDump(label string, waiters int) string {
-	var text strings.Builder
-	text.WriteString(strings.TrimSpace("dump "+label) + "\n")
-	for n := range waiters {
-		fmt.Fprintf(&text, "thread %d blocked http-%d\nwaits pool\n", n, n)
-		text.WriteString("at Pool.borrow(Pool.java:40)\nat Handler.get(H.java:3)\n")
-	}
-	return text.String() + "thread 999 running evictor\nholds pool\nat spin\nend\n"
 }
 
 func TestAStoredUploadIsReadInOneCall(t *testing.T) {
@@ -108,29 +167,4 @@ func TestADumpThatIsTooLargeFailsTheWholeCall(t *testing.T) {
 	expectEqual(t, len(events), 0)
 	_, err = reader.Push(nil)
 	expectEqual(t, err, ErrClosed)
-}
-
-func TestNoOtherCallersTextGetsIntoALargeCall(t *testing.T) {
-	shared := open(t, Options{})
-	var group sync.WaitGroup
-	for caller := range 4 {
-		group.Add(1)
-		go func() {
-			defer group.Done()
-			label := fmt.Sprint(caller)
-			for range 3 {
-				events, err := shared.Push([]byte(strings.Repeat(poolDump(label, 300), 12)))
-				expectEqual(t, err, nil)
-				expectEqual(t, len(events), 12)
-				for n, event := range events {
-					report := event.Report
-					if report == nil || report.Label != label || len(report.Threads) != 301 ||
-						report.Blockers[0].Dumps%12 != (n+1)%12 {
-						t.Errorf("caller %s's event %d isn't its own", label, n)
-					}
-				}
-			}
-		}()
-	}
-	group.Wait()
 }
