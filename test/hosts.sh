@@ -29,6 +29,24 @@ printf 'dump\n# Fo\000o\nend\n' | "$work/triage" > "$work/out" 2> "$work/log" ||
 test "$status" = 1
 grep -q '^stdin:2: .*NUL' "$work/log"
 
+# With -json, a bad line is still only logged, under the name of its file.
+printf 'dump a\nend\n' > "$work/a.txt"
+printf 'dump b\njunk\n' > "$work/b.txt"
+status=0
+(cd "$work" && ./triage -json a.txt b.txt > out 2> log) || status=$?
+test "$status" = 1
+test "$(cut -d , -f 1,2 "$work/out")" = '{"label":"a","is_cut_short":false
+{"label":"b","is_cut_short":true'
+test "$(cat "$work/log")" = "b.txt:2: the line doesn't begin with a known keyword"
+
+# It stops at a file that it can't read.
+status=0
+(cd "$work" && ./triage a.txt none.txt b.txt > out 2> log) || status=$?
+test "$status" = 1
+test "$(cat "$work/out")" = 'dump a: 0 threads'
+grep -qF none.txt "$work/log"
+test "$(grep -cF b.txt "$work/log")" = 0
+
 # Two dumps of 200,000 threads that are all in one deadlock. The second has no end.
 awk -v threads=200000 'BEGIN {
   for (dump = 1; dump <= 2; dump++) {

@@ -146,3 +146,20 @@ test "a dump may be cut short by the next, a bad line, a clash or half a line" {
 test "a holder that a clash puts in doubt is never a likely owner" {
   expect ages_in("dump;{waiter};{evictor};holds pool;{evictor};end;dump;{waiter};") == [none, none]
 }
+
+test "two likely owners with the same index, from different reports, are kept apart" {
+  waiters = "thread 1 blocked;waits a;thread 4 blocked;waits b"
+  reports = read_series([
+    "thread 2 running old;holds a;end",
+    "thread 3 running young;holds b;thread 1 blocked;waits a",
+    waiters,
+    "thread 3 idle young;{waiters}",
+  ])
+
+  older = LikelyOwner { dumps_ago: 2, thread: 0, id: "2", name: "old" }
+  younger = LikelyOwner { dumps_ago: 1, thread: 0, id: "3", name: "young" }
+  expect reports[2].blockers.map(blocker => (copy blocker.lock, copy blocker.likely_owner))
+    == [("a", older), ("b", younger)]
+  expect reports[3].blockers.map(blocker => (copy blocker.lock, copy blocker.likely_owner))
+    == [("a", LikelyOwner { ..older, dumps_ago: 3 }), ("b", none)]
+}

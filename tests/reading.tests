@@ -144,6 +144,12 @@ test "NULs that cover the start of a dump don't join it to the one before" {
   expect bad.message.contains("NUL")
 }
 
+test "a line with a NUL doesn't clash with an earlier one" {
+  start = "dump a;thread 1 idle;thread 2 idle;thread 1 idle x"
+  expect event_summaries("{start}\0;end;") == ["a cut at 2", "line 4 nul_byte"]
+  expect event_summaries("{start};end;") == ["a cut at 0", "line 4 repeated_id"]
+}
+
 test "a line with a NUL is skipped after a bad line, and is half a line if it has no break" {
   expect event_summaries("junk;dump a\0;end;dump b;end;") == ["line 1 unknown_keyword", "b has 0"]
   last = each("end\0", "\0\0", "# \0")

@@ -35,6 +35,17 @@ func TestAMainThreadHasALineOnlyIfItIsStuckOrBlocked(t *testing.T) {
 	}
 }
 
+func TestAStuckMainThreadThatHoldsOthersUpIsAlsoABlocker(t *testing.T) {
+	const dump = "dump;thread 1 running ui;main;holds a;at spin;thread 2 blocked;waits a;end;"
+	expectLines(t, lastReportFor(t, dump+dump),
+		"dump: 2 threads",
+		"  main thread stuck for 2 dumps at spin: ui #1",
+		"  waiting behind the main thread: #2",
+		"  1 thread held up by ui #1 (frozen for 2 dumps; held up 1 before; 1 of them stuck)",
+		"    steady at spin",
+		"  1 thread stuck for 2 dumps at spin: ui #1")
+}
+
 // Every kind of main thread comes last in a crowd with its stack, which has been
 // there for a dump longer.
 func TestEveryKindOfMainThreadGetsTheRightLine(t *testing.T) {
@@ -91,6 +102,30 @@ func TestClearedBlockersAreNamedFromThePreviousReport(t *testing.T) {
 		wholeDump("thread 1 blocked;waits pool;thread 3 running evictor;holds pool;thread 4 blocked;waits socket;"),
 		wholeDump("thread 9 idle other;"))
 	expectLines(t, report, "  cleared: evictor #3", "  cleared: the unknown owner of socket")
+}
+
+func TestEveryKindOfClearedBlockerIsDescribed(t *testing.T) {
+	report := lastReportFor(t, "dump;thread 1 blocked;holds a;waits b;thread 2 blocked;holds b;waits a;"+
+		"thread 3 blocked;waits s;thread 4 running;holds s;thread 5 running;holds s;"+
+		"thread 6 blocked;waits c;thread 7 running;holds c;dump;end;")
+	want := []string{
+		"dump: 0 threads",
+		"  cleared: the deadlock of #1, #2",
+		"  cleared: the holders of s: #4, #5",
+		"  cleared: #7, which is cut off",
+	}
+	if !slices.Equal(report, want) {
+		t.Errorf("got %q, want %q", report, want)
+	}
+}
+
+func TestALockThatIsHandedOverClearsNothing(t *testing.T) {
+	const dump = "dump;thread 1 blocked;waits a;thread 2 running;holds a;at f;end;"
+	report := lastReportFor(t, dump+strings.Replace(dump, "thread 2", "thread 3", 1))
+	expectLines(t, report, "  1 thread held up by #3 (handed_over; 1 of them stuck)", "    at f")
+	if strings.Contains(strings.Join(report, "\n"), "cleared") {
+		t.Error(report)
+	}
 }
 
 func TestStuckThreadsGetALineForEachStack(t *testing.T) {
@@ -158,4 +193,10 @@ func TestALikelyOwnerIsNamedAsAnyOtherThreadIs(t *testing.T) {
 		expectLines(t, reports[0], "  main thread held up by "+name)
 		expectLines(t, reports[1], "  main thread held up by the unknown owner of pool, likely "+name+", seen 1 dump ago")
 	}
+}
+
+func TestATabIsKeptAndOtherControlCharactersAreReplaced(t *testing.T) {
+	expectLines(t, lastReportFor(t, wholeDump("thread 1 running a\tb;at f\x07g;")),
+		"  stack of 1 thread: a\tb #1",
+		"    at f\ufffdg")
 }
