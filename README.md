@@ -228,7 +228,7 @@ It is also proved that reading always finishes and never panics, short of 2^63 l
 
 **Where the proofs stop**
 
-- They rest on Stet's standard library, and on the rules as they are written out in [core/meaning.stet](core/meaning.stet), [written.stet](core/written.stet), [transcript.stet](core/transcript.stet), [stillness.stet](core/stillness.stet), [continuity.stet](core/continuity.stet) and beside the code. Tests check those against examples, and against slow models on generated uploads that may be cut short.
+- They rest on Stet's standard library, and on the rules as they are written out in [core/meaning.stet](core/meaning.stet), [written.stet](core/written.stet), [transcript.stet](core/transcript.stet), [reported.stet](core/reported.stet), [stillness.stet](core/stillness.stet), [continuity.stet](core/continuity.stet) and beside the code. Tests check those against examples, and against slow models on generated uploads that may be cut short.
 - They speak only of the threads that were read. In a cut dump, a lock's "only holder" may share it with a thread that was lost. That goes for known owners, deadlocks and likely owners alike.
 - A dump is what the text says it is. If text is lost from the middle of an upload, and no bad line shows it, two dumps or two threads are read as one, and may show a deadlock that never existed. It is only tested that when one loss does cause a bad line, no report mixes two dumps or two threads. Even then, a loss that leaves just the `end` of `at Http.send` makes the dump look whole, so a blocker may wrongly clear.
 - They say nothing of how much time or memory a call takes. Tests check that time and output stay in proportion to uploads of many shapes, and that memory doesn't grow with the number of dumps. If a call needs more than `MaxMemory`, Go gets an error, that call's reports are lost and the Reader is closed.

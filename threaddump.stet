@@ -7,13 +7,14 @@ pub module
 must only panic explicitly
 
 import ./core/blockers
+import ./core/counts
 import ./core/dump
-import ./core/history
 import ./core/layout
 import ./core/lines { LineReader, are_compared, are_events_for, seen_after }
 import ./core/locks
 import ./core/main_thread
 import ./core/report
+import ./core/stuck
 import ./core/transcript { last_line, of_upload, so_far }
 
 pub type Report = report.Report
@@ -29,7 +30,7 @@ pub type Cause = blockers.Cause
 pub type Trend = blockers.Trend
 pub type LikelyOwner = blockers.LikelyOwner
 pub type MainThread = main_thread.MainThread
-pub type Stuck = history.Stuck
+pub type Stuck = stuck.Stuck
 pub type Problem = layout.Problem
 pub type BadLine = lines.BadLine
 pub type Event = lines.Event
@@ -61,7 +62,7 @@ pub fn Reader.push(edit self, chunk: [u8]) -> List<Event> {
 
   // No upload can hang it or make it panic, short of 2^63 lines or dumps.
   claim terminates
-  claim never panics except [LineReader.count_line, history.one_more]
+  claim never panics except [LineReader.count_line, counts.one_more]
 
   var events = List<Event>(), rest = chunk
   while rest.find('\n') is some(line_end) {
@@ -95,7 +96,7 @@ pub fn Reader.end_upload(edit self) -> List<Event> {
   claim @lines.seen() == seen_after((old @lines).seen(), result)
   claim @upload.size == 0
   claim terminates
-  claim never panics except [LineReader.count_line, history.one_more]
+  claim never panics except [LineReader.count_line, counts.one_more]
 
   @upload = proof_only([])
   @lines.end_upload(replace(edit @unfinished_line, []))

@@ -5,16 +5,8 @@ import ./blockers { Blocker, LikelyOwner, Trend }
 import ./chains
 import ./dump { Stack, Thread }
 import ./locks
-import ./stillness { Snapshot, appears_stuck }
-
-// What a later report is compared with.
-pub spec data Reported { dump: Snapshot, is_cut_short: Bool, blockers: List<Blocker> }
-
-// Before the first report nothing is known, just as after a dump that was cut at its start.
-pub spec fn last_of(earlier: [Reported]) -> Reported {
-  earlier.last()
-    else Reported { dump: Snapshot { threads: [], groups: [] }, is_cut_short: true, blockers: [] }
-}
+import ./reported { Reported, Snapshot, last_of }
+import ./stillness { appears_stuck }
 
 pub spec fn one_thread(blocker: Blocker) -> Size? {
   if blocker.cause is :thread | :cut_off_thread and blocker.threads is [thread] {

@@ -1,17 +1,15 @@
 // Compares each dump with the previous one, to find the threads that appear stuck and to follow the
 // blockers.
 
-import json { Json }
 import ./blockers { Blocker }
-import ./continuity { Reported, are_followed, last_of }
+import ./continuity { are_followed }
+import ./counts { one_more }
 import ./dump { Dump, Thread }
 import ./locks { Wait }
-import ./stillness { Snapshot, are_stuck, are_stuck_below, run_length }
+import ./reported { Reported, last_of, snapshot_of }
+import ./stillness { are_stuck, are_stuck_below, run_length }
+import ./stuck { Stuck }
 import ./trends { Movement, Trail }
-
-// The thread has been unchanged for this many dumps in a row, counting the latest.
-pub data Stuck { thread: Size, dumps: Int }
-pub Stuck is Json
 
 // What a dump shows beside the earlier ones.
 pub data Comparison { stuck: List<Stuck>, blockers: List<Blocker>, cleared: List<Size> }
@@ -29,10 +27,6 @@ pub type History {
       and @dumps_unchanged[at]
         == run_length(@seen[..@seen.size - 1], snapshot_of(@previous), thread)
   }
-
-pub spec fn snapshot_of(dump: Dump) -> Snapshot {
-  Snapshot { threads: dump.threads, groups: dump.groups }
-}
 
 pub fn History.new() -> History {
   claim result.seen.size == 0
@@ -111,21 +105,16 @@ pub fn History.advance(
   }
 
   trail = @trail.follow(@seen, @previous, dump, is_cut_short, waits, movements, found)
-  spec reported = Reported { dump: latest, is_cut_short, blockers: trail.blockers }
+  spec report = Reported { dump: latest, is_cut_short, blockers: trail.blockers }
   cleared = @trail.find_cleared(@previous, trail, dump, movements)
   self = History {
     previous: dump,
     dumps_unchanged,
     trail,
-    seen: proof_only(earlier_dumps + [reported]),
+    seen: proof_only(earlier_dumps + [report]),
   }
 
   Comparison { stuck, blockers: @trail.blockers, cleared }
-}
-
-// This is public so that the Reader's claims can name the one panic that it allows here.
-pub fn one_more(dumps: Int) -> Int {
-  dumps.checked_add(1) else panic("under 2^63 dumps were read")
 }
 
 fn positions_by_id(dump: Dump) -> Map<Str, Size> {

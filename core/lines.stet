@@ -1,12 +1,12 @@
 // Gathers whole lines into dumps, and reports each dump as it ends.
 
 import json { Json }
-import ./continuity { Reported }
 import ./draft { Draft, Refusal }
 import ./history { History }
 import ./layout { Line, Problem }
 import ./meaning
 import ./report { Report }
+import ./reported { Reported }
 import ./transcript { Outcome, Transcript }
 import ./written { are_read_as, threads_in, trusted }
 

@@ -3,12 +3,14 @@
 import json { Json }
 import ./blockers { Blocker }
 import ./chains
-import ./continuity { Reported, are_followed }
+import ./continuity { are_followed }
 import ./dump { Dump, Group, Thread, is_grouping }
-import ./history { History, Stuck, has_not_moved }
+import ./history { History, has_not_moved }
 import ./locks { Wait }
 import ./main_thread { MainThread }
-import ./stillness { Snapshot, are_stuck }
+import ./reported { Reported, Snapshot }
+import ./stillness { are_stuck }
+import ./stuck { Stuck }
 
 // Each thread that a report mentions is a position in its `threads`, except for a likely owner.
 pub type Report {

@@ -1,14 +1,9 @@
 // Which threads appear stuck, by the rules in README.md. History is proved to agree with this, so
 // it mustn't share any of History's helpers.
 
-import ./continuity { Reported }
-import ./dump { Group, Stack, Thread }
-import ./history { Stuck }
-
-// One dump, as its report shows it.
-pub spec data Snapshot { threads: List<Thread>, groups: List<Group> }
-
-pub spec fn Snapshot.stack(self, thread: Thread) -> Stack? { (try @groups.get(thread.group)).stack }
+import ./dump { Thread }
+import ./reported { Reported, Snapshot }
+import ./stuck { Stuck }
 
 // Both dumps show all of the thread, and nothing about it differs.
 pub spec fn is_same(earlier: Snapshot, was: Thread, later: Snapshot, now: Thread) -> Bool {

@@ -3,9 +3,10 @@
 
 import sha256 { sha256 }
 import ./blockers { Blocker }
-import ./continuity { Reported, id_seen, last_of, shows_whole }
+import ./continuity { id_seen, shows_whole }
+import ./counts { one_more }
 import ./dump { Dump }
-import ./history { one_more, snapshot_of }
+import ./reported { Reported, last_of, snapshot_of }
 
 // One long id may be carried through many small dumps, which mustn't each copy it or read it. So
 // it's shared, and is only looked up in a dump that has its digest.

@@ -4,12 +4,11 @@ part trends_lemmas
 
 import ./blockers { Blocker, LikelyOwner, Trend }
 import ./chains
-import ./continuity {
-  Reported, has_wait, have_same_waits, last_of, one_thread, owns_wanted, stacks_of, whole_stack,
-}
+import ./continuity { has_wait, have_same_waits, one_thread, owns_wanted, stacks_of, whole_stack }
+import ./counts { one_more }
 import ./dump { Dump, Stack, Thread }
-import ./history { one_more, snapshot_of }
 import ./locks { Wait }
+import ./reported { Reported, last_of, snapshot_of }
 import ./steady { Common }
 import ./stillness
 import ./suspects { Suspects }
