@@ -151,8 +151,8 @@ pub spec fn is_alike(a: Blocker, b: Blocker) -> Bool {
 type Root = thread(Size) | cycle(Size) | lock(first_waiter: Size)
 
 // The blocker that holds up the most threads comes first.
-pub fn find(dump: Dump, waits: [Wait], followed: Chains) -> List<Blocker> {
-  proved require locks.are_waits(dump.threads, waits) and is_followed(dump.threads, followed)
+pub fn find(dump: Dump, waits: [Wait], walked: Chains) -> List<Blocker> {
+  proved require locks.are_waits(dump.threads, waits) and are_chains(dump.threads, walked)
   claim are_blockers(dump.threads, dump.groups, result) and is_worst_first(result)
 
   holders = locks.find_holders(dump.threads)
@@ -161,21 +161,21 @@ pub fn find(dump: Dump, waits: [Wait], followed: Chains) -> List<Blocker> {
   for done, wait in waits {
     invariant are_gathered(
       dump,
-      followed,
+      walked,
       if done < waits.size { waits[done].thread } else { dump.threads.size },
       blockers_by_root,
     )
 
-    end = followed.places[wait.thread].end
+    end = walked.places[wait.thread].end
     root = root_of(first_waiters, end)
-    prove root_for(dump, followed, wait.thread) == root
-    proof chains.reaches_its_end(links(dump.threads), followed, wait.thread)
+    prove root_for(dump, walked, wait.thread) == root
+    proof chains.reaches_its_end(links(dump.threads), walked, wait.thread)
     edit blocker =
-      blockers_by_root.get_or_insert_by(root, () => blocker_at(dump, holders, followed, end))
+      blockers_by_root.get_or_insert_by(root, () => blocker_at(dump, holders, walked, end))
     blocker.held_up.push(wait.thread)
   }
 
-  proof roots_are_blockers(dump, followed, blockers_by_root)
+  proof roots_are_blockers(dump, walked, blockers_by_root)
   var blockers = blockers_by_root.values()
   blockers.sort_by(blocker => -blocker.held_up.size)
   blockers
@@ -206,18 +206,18 @@ fn root_of(first_waiters: [Size?], end: End) -> Root {
 }
 
 // Says why a chain stops at this end.
-fn blocker_at(dump: Dump, holders: Map<Text, List<Size>>, followed: Chains, end: End) -> Blocker {
-  proved require is_followed(dump.threads, followed) and locks.are_holders(dump.threads, holders)
+fn blocker_at(dump: Dump, holders: Map<Text, List<Size>>, walked: Chains, end: End) -> Blocker {
+  proved require are_chains(dump.threads, walked) and locks.are_holders(dump.threads, holders)
   proved require match end {
     :thread(last) => last < dump.threads.size and links(dump.threads)[last] is none
-    :cycle(at) => at < followed.cycles.size
+    :cycle(at) => at < walked.cycles.size
   }
 
-  claim root_at(dump, end) is some(root) and stands_for(dump, followed, root, result)
+  claim root_at(dump, end) is some(root) and stands_for(dump, walked, root, result)
   claim result.held_up.size == 0
 
   last = match end {
-    :cycle(at) => return Blocker { cause: :deadlock, threads: followed.cycles[at] }
+    :cycle(at) => return Blocker { cause: :deadlock, threads: walked.cycles[at] }
     :thread(last) => last
   }
 

@@ -2,11 +2,11 @@
 
 part of blockers
 
-spec fn is_followed(threads: [Thread], followed: Chains) -> Bool {
-  chains.are_places(links(threads), followed.cycles, followed.places)
-    and chains.are_cycles(links(threads), followed.cycles, followed.places)
-    and every place in followed.places {
-      chains.is_in_range(links(threads), followed.cycles, place.end)
+spec fn are_chains(threads: [Thread], walked: Chains) -> Bool {
+  chains.are_places(links(threads), walked.cycles, walked.places)
+    and chains.are_cycles(links(threads), walked.cycles, walked.places)
+    and every place in walked.places {
+      chains.is_in_range(links(threads), walked.cycles, place.end)
     }
 }
 
@@ -15,8 +15,8 @@ spec fn first_waiter(threads: [Thread], lock: Text?) -> Size? {
   Size.of(try threads.find_where(thread => thread.waits_for == lock))
 }
 
-spec fn root_for(dump: Dump, followed: Chains, thread: Int) -> Root? {
-  root_at(dump, (try followed.places.get(thread)).end)
+spec fn root_for(dump: Dump, walked: Chains, thread: Int) -> Root? {
+  root_at(dump, (try walked.places.get(thread)).end)
 }
 
 spec fn root_at(dump: Dump, end: End) -> Root? {
@@ -32,82 +32,81 @@ spec fn root_at(dump: Dump, end: End) -> Root? {
 }
 
 // This leaves out `held_up`, so that adding a thread there plainly keeps it true.
-spec fn stands_for(dump: Dump, followed: Chains, root: Root, blocker: Blocker) -> Bool {
-  describes(dump, followed, root, Blocker { ..blocker, held_up: [] })
+spec fn stands_for(dump: Dump, walked: Chains, root: Root, blocker: Blocker) -> Bool {
+  describes(dump, walked, root, Blocker { ..blocker, held_up: [] })
 }
 
-spec fn describes(dump: Dump, followed: Chains, root: Root, blocker: Blocker) -> Bool {
+spec fn describes(dump: Dump, walked: Chains, root: Root, blocker: Blocker) -> Bool {
   opaque
   is_real(dump.threads, dump.groups, blocker) and match root {
     :thread(last) => blocker.cause is :thread | :cut_off_thread and blocker.threads[0] == last
     :cycle(at) => blocker.cause == :deadlock
-      and at < followed.cycles.size
-      and blocker.threads == followed.cycles[at]
+      and at < walked.cycles.size
+      and blocker.threads == walked.cycles[at]
     :lock(first) => first_waiter(dump.threads, blocker.lock) == first
   }
 }
 
 // Each waiting thread below the limit is listed under its root, and nothing else is.
-spec fn are_gathered(dump: Dump, followed: Chains, limit: Int, found: Map<Root, Blocker>) -> Bool {
+spec fn are_gathered(dump: Dump, walked: Chains, limit: Int, found: Map<Root, Blocker>) -> Bool {
   (every root, blocker in found {
-    stands_for(dump, followed, root, blocker)
+    stands_for(dump, walked, root, blocker)
       and blocker.held_up.size > 0
       and is_rising(blocker.held_up, limit)
       and every at in blocker.held_up {
-        is_waiting(dump.threads, at) and root_for(dump, followed, at) == root
+        is_waiting(dump.threads, at) and root_for(dump, walked, at) == root
       }
   })
     and every at in 0..limit {
       if is_waiting(dump.threads, at) {
-        root_for(dump, followed, at) is some(root)
+        root_for(dump, walked, at) is some(root)
           and found.get(root) is some(blocker)
           and blocker.held_up.has(at)
       }
     }
 }
 
-proof fn roots_are_blockers(dump: Dump, followed: Chains, found: Map<Root, Blocker>) {
-  require is_followed(dump.threads, followed),
-    are_gathered(dump, followed, dump.threads.size, found)
+proof fn roots_are_blockers(dump: Dump, walked: Chains, found: Map<Root, Blocker>) {
+  require are_chains(dump.threads, walked), are_gathered(dump, walked, dump.threads.size, found)
   claim are_blockers(dump.threads, dump.groups, found.values())
 
   prove every root, blocker in found { is_blocker(dump.threads, dump.groups, blocker) } by {
     prove every at in 0..dump.threads.size {
       is_held_up(dump.threads, at, blocker)
-        == (is_waiting(dump.threads, at) and root_for(dump, followed, at) == root)
+        == (is_waiting(dump.threads, at) and root_for(dump, walked, at) == root)
     } by {
-      root_is_reached(dump, followed, root, blocker, at)
+      root_is_reached(dump, walked, root, blocker, at)
     }
   }
 }
 
-proof fn root_is_reached(dump: Dump, followed: Chains, root: Root, blocker: Blocker, thread: Int) {
-  require is_followed(dump.threads, followed), stands_for(dump, followed, root, blocker)
+proof fn root_is_reached(dump: Dump, walked: Chains, root: Root, blocker: Blocker, thread: Int) {
+  require are_chains(dump.threads, walked), stands_for(dump, walked, root, blocker)
   require 0 <= thread < dump.threads.size
 
   spec next = links(dump.threads)
-  claim (root_for(dump, followed, thread) == root) == any steps: Size {
+  claim (root_for(dump, walked, thread) == root) == any steps: Size {
     is_at(dump.threads, after_waits(next, thread, steps), blocker)
   }
 
-  if root_for(dump, followed, thread) == root {
-    chains.reaches_its_end(next, followed, thread)
+  if root_for(dump, walked, thread) == root {
+    chains.reaches_its_end(next, walked, thread)
   } else {
     prove every steps: Size {
       not is_at(dump.threads, after_waits(next, thread, steps), blocker)
     } by {
-      chains.keeps_its_end(next, followed, thread, steps)
-      is_at_root(dump, followed, root, blocker, after_waits(next, thread, steps))
+      chains.keeps_its_end(next, walked, thread, steps)
+      is_at_root(dump, walked, root, blocker, after_waits(next, thread, steps))
     }
   }
 }
 
-proof fn is_at_root(dump: Dump, followed: Chains, root: Root, blocker: Blocker, thread: Int) {
-  require is_followed(dump.threads, followed), stands_for(dump, followed, root, blocker)
+proof fn is_at_root(dump: Dump, walked: Chains, root: Root, blocker: Blocker, thread: Int) {
+  require are_chains(dump.threads, walked), stands_for(dump, walked, root, blocker)
   require is_at(dump.threads, thread, blocker)
-  claim root_for(dump, followed, thread) == root
+  claim root_for(dump, walked, thread) == root
 
-  unfold describes(dump, followed, root, Blocker { ..blocker, held_up: [] })
+  unfold describes(dump, walked, root, Blocker { ..blocker, held_up: [] })
   if blocker.cause == :several_owners and blocker.lock is some(lock) {
     prove is_holder(dump.threads, blocker.threads[0], lock)
     prove is_holder(dump.threads, blocker.threads[1], lock)

@@ -1,4 +1,4 @@
-// Follows waits to their ends. In `next`, each thread has the thread that it waits for, if any.
+// Walks waits to their ends. In `next`, each thread has the thread that it waits for, if any.
 
 part chains_lemmas
 
@@ -142,7 +142,7 @@ spec fn has_placed_end(next: [Size?], path: [Size], places: [Place?]) -> Bool {
 }
 
 // Visits each thread once, and doesn't recurse, since a chain may be as long as the dump.
-pub fn follow(next: [Size?]) -> Chains {
+pub fn find(next: [Size?]) -> Chains {
   proved require is_closed(next)
   claim never panics
   claim are_cycles(next, result.cycles, result.places)
@@ -201,7 +201,7 @@ pub fn leading_to(next: [Size?], goal: Size) -> List<Size> {
   var stopped = copy next
   stopped[goal] = none
 
-  chains = follow(stopped)
+  chains = find(stopped)
   prove every thread in 0..next.size {
     (chains.places[thread].end == :thread(goal)) == leads_to(next, thread, goal)
   } by {

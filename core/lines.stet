@@ -16,7 +16,7 @@ pub data BadLine { number: Int, problem: Problem, message: Text }
 pub type Event = report(Report) | bad_line(BadLine)
 pub Event is Json
 
-// A report has all of its passage's threads that can be trusted, and no others, and it follows all
+// A report has all of its passage's threads that can be trusted, and no others, and it covers all
 // of their waits.
 pub spec fn is_event_for(outcome: Outcome, event: Event) -> Bool {
   opaque
@@ -30,7 +30,7 @@ pub spec fn is_event_for(outcome: Outcome, event: Event) -> Bool {
         found.threads,
         found.groups,
       )
-      and report.follows_every_wait(found)
+      and report.covers_every_wait(found)
     :bad_line(number, problem) => event is :bad_line(bad)
       and bad.number == number
       and bad.problem == problem

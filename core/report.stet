@@ -68,7 +68,7 @@ spec fn is_main_chain(threads: [Thread], chain: [Size]) -> Bool {
 // No deadlock is missed, and the blockers and the main thread's chains are exact. This isn't among
 // Report's own claims, since a Json type's have to be able to run. The Reader claims it of every
 // report that it returns.
-pub spec fn follows_every_wait(report: Report) -> Bool {
+pub spec fn covers_every_wait(report: Report) -> Bool {
   opaque
   misses_no_deadlock(report.threads, report.deadlocks)
     and blockers.are_blockers(report.threads, report.groups, report.blockers)
@@ -116,25 +116,25 @@ pub spec fn is_compared(earlier: [Reported], report: Report) -> Bool {
 pub fn analyze(label: Str, is_cut_short: Bool, dump: Dump, edit past: History) -> Report {
   claim result.label == label and result.is_cut_short == is_cut_short
   claim result.threads == dump.threads and result.groups == dump.groups
-  claim follows_every_wait(result)
+  claim covers_every_wait(result)
   claim every stuck in result.stuck { has_not_moved(old past.previous, dump, stuck.thread) }
   claim is_compared(old past.seen, result)
   claim identical(past.previous, dump) and past.seen == old past.seen + [as_reported(result)]
 
   waits = locks.find_waits(dump.threads)
   next = locks.link_threads(dump.threads, waits)
-  followed = chains.follow(next)
+  walked = chains.find(next)
   prove every cycle: List<Size> {
     if locks.is_deadlock(dump.threads, cycle) {
-      any found in followed.cycles {
+      any found in walked.cycles {
         every thread in cycle { found.has(thread) }
       }
     }
   } by {
-    chains.no_cycle_is_missed(next, followed, cycle)
+    chains.no_cycle_is_missed(next, walked, cycle)
   }
 
-  found_blockers = blockers.find(dump, waits, followed)
+  found_blockers = blockers.find(dump, waits, walked)
   compared = past.advance(dump, is_cut_short, waits, found_blockers)
   proof blockers.alike_are_blockers(dump, found_blockers, compared.blockers)
   prove every blocker in compared.blockers {
@@ -150,7 +150,7 @@ pub fn analyze(label: Str, is_cut_short: Bool, dump: Dump, edit past: History) -
     threads: dump.threads,
     groups: dump.groups,
     waits,
-    deadlocks: followed.cycles,
+    deadlocks: walked.cycles,
     blockers: compared.blockers,
     cleared: compared.cleared,
     main,
