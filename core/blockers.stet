@@ -17,7 +17,7 @@ pub type Cause =
 // A blocker has the first of these that fits.
 pub type Trend =
   | frozen       // It continues, and blames at least one thread, and all that it blames are stuck.
-  | busy         // It continues, and a thread that it blames has changed.
+  | busy         // It continues, and a thread that it blames has moved.
   | lasting      // It continues.
   | handed_over  // It's one thread, which has a waited-for lock that another had before.
   | new          // This dump and the previous are both whole.

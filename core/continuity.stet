@@ -6,7 +6,7 @@ import ./chains
 import ./dump { Stack, Thread }
 import ./locks
 import ./reported { Reported, Snapshot, last_of }
-import ./stillness { appears_stuck }
+import ./stillness { appears_stuck, has_moved, is_unmoved, is_unmoved_in }
 
 pub spec fn one_thread(blocker: Blocker) -> Size? {
   if blocker.cause is :thread | :cut_off_thread and blocker.threads is [thread] {
@@ -29,13 +29,6 @@ pub spec fn has_wait(dump: Snapshot, threads: [Size], id: Str, lock: Str) -> Boo
   }
 }
 
-// The later dump shows this thread of the earlier one just as it was, and both show all of it.
-pub spec fn is_unmoved(earlier: Snapshot, thread: Size, later: Snapshot) -> Bool {
-  thread < earlier.threads.size and any now in later.threads {
-    stillness.is_same(earlier, earlier.threads[thread], later, now)
-  }
-}
-
 pub spec fn is_continued(earlier: Snapshot, was: Blocker, later: Snapshot, now: Blocker) -> Bool {
   match now.cause {
     :thread | :cut_off_thread => one_thread(was) is some(a)
@@ -43,7 +36,7 @@ pub spec fn is_continued(earlier: Snapshot, was: Blocker, later: Snapshot, now: 
       and a < earlier.threads.size
       and b < later.threads.size
       and earlier.threads[a].id == later.threads[b].id
-      and (is_unmoved(earlier, a, later) or any lock: Text {
+      and (is_unmoved_in(earlier, a, later) or any lock: Text {
         owns_wanted(earlier, a, lock) and owns_wanted(later, b, lock)
       })
     :deadlock =>
@@ -68,22 +61,6 @@ pub spec fn is_link(previous: Reported, latest: Snapshot, blocker: Blocker, link
       and is_continued(previous.dump, previous.blockers[at], latest, blocker)
   } else {
     every was in previous.blockers { not is_continued(previous.dump, was, latest, blocker) }
-  }
-}
-
-// Both dumps show all of the thread, and something about it differs.
-pub spec fn has_changed(earlier: Snapshot, later: Snapshot, now: Thread) -> Bool {
-  any was in earlier.threads {
-    was.id == now.id
-      and earlier.stack(was) is some(before)
-      and later.stack(now) is some(after)
-      and not before.is_cut_off
-      and not after.is_cut_off
-      and (was.name != now.name
-        or was.state != now.state
-        or was.holds != now.holds
-        or was.waits_for != now.waits_for
-        or before.frames != after.frames)
   }
 }
 
@@ -113,7 +90,7 @@ pub spec fn trend_of(
     }
 
     if any at in blocker.threads {
-      at < latest.threads.size and has_changed(previous.dump, latest, latest.threads[at])
+      at < latest.threads.size and has_moved(previous.dump, latest, latest.threads[at])
     } {
       return :busy
     }
@@ -268,7 +245,7 @@ pub spec fn has_cleared(previous: Reported, latest: Reported, at: Size) -> Bool 
     and at < previous.blockers.size
     and (every blocker in latest.blockers { blocker.continues != at })
     and (previous.blockers[at].threads.size == 0 or any thread in previous.blockers[at].threads {
-      not is_unmoved(previous.dump, thread, latest.dump)
+      not is_unmoved_in(previous.dump, thread, latest.dump)
     })
     and not latest.dump.threads.any(thread => {
       thread.waits_for is some(lock)
@@ -289,8 +266,8 @@ pub spec fn are_followed(earlier: [Reported], latest: Reported, cleared: [Size])
   }) and are_cleared(last_of(earlier), latest, cleared)
 }
 
-// Whatever the rules above say, each thread that a frozen blocker blames is just as it was.
-pub proof fn frozen_has_not_moved(
+// Whatever the rules above say, each thread that a frozen blocker blames is unmoved.
+pub proof fn frozen_is_unmoved(
   earlier: [Reported],
   latest: Reported,
   cleared: [Size],
@@ -300,7 +277,7 @@ pub proof fn frozen_has_not_moved(
   require blocker.trend == :frozen
   claim every at in blocker.threads {
     any was in last_of(earlier).dump.threads {
-      stillness.is_same(last_of(earlier).dump, was, latest.dump, latest.dump.threads[at])
+      is_unmoved(last_of(earlier).dump, was, latest.dump, latest.dump.threads[at])
     }
   }
 }
@@ -322,7 +299,7 @@ pub proof fn cleared_holds_nobody_up(
   }
 }
 
-// A hang is never taken for recovery: a blocker whose threads all stand still hasn't cleared.
+// A hang is never taken for recovery: a blocker whose threads are all unmoved hasn't cleared.
 pub proof fn unmoved_has_not_cleared(
   earlier: [Reported],
   latest: Reported,
@@ -335,7 +312,7 @@ pub proof fn unmoved_has_not_cleared(
   require previous.blockers[at].threads.size > 0
   require every blamed in previous.blockers[at].threads {
     previous.dump.threads.get(blamed) is some(was)
-      and any now in latest.dump.threads { stillness.is_same(previous.dump, was, latest.dump, now) }
+      and any now in latest.dump.threads { is_unmoved(previous.dump, was, latest.dump, now) }
   }
 
   claim not cleared.has(at)

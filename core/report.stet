@@ -5,7 +5,7 @@ import ./blockers { Blocker }
 import ./chains
 import ./continuity { are_followed }
 import ./dump { Dump, Group, Thread, is_grouping }
-import ./history { History, has_not_moved }
+import ./history { History }
 import ./locks { Wait }
 import ./main_thread { MainThread }
 import ./reported { Reported, Snapshot }
@@ -117,7 +117,6 @@ pub fn analyze(label: Str, is_cut_short: Bool, dump: Dump, edit past: History) -
   claim result.label == label and result.is_cut_short == is_cut_short
   claim result.threads == dump.threads and result.groups == dump.groups
   claim covers_every_wait(result)
-  claim every stuck in result.stuck { has_not_moved(old past.previous, dump, stuck.thread) }
   claim is_compared(old past.seen, result)
   claim identical(past.previous, dump) and past.seen == old past.seen + [as_reported(result)]
 

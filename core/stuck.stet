@@ -2,6 +2,6 @@
 
 import json { Json }
 
-// The thread has been unchanged for this many dumps in a row, counting the latest.
+// The thread has been unmoved for this many dumps in a row, counting the latest.
 pub data Stuck { thread: Size, dumps: Int }
 pub Stuck is Json

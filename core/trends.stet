@@ -8,14 +8,11 @@ import ./continuity { has_wait, have_same_waits, one_thread, owns_wanted, stacks
 import ./counts { one_more }
 import ./dump { Dump, Stack, Thread }
 import ./locks { Wait }
+import ./movement { Movement, are_movements }
 import ./reported { Reported, last_of, snapshot_of }
 import ./steady { Common }
 import ./stillness
 import ./suspects { Suspects }
-
-// How a thread compares with the one that had its id in the previous dump. It's only unmoved or
-// changed if both dumps show it whole.
-pub data Movement { earlier: Size?, is_unmoved: Bool, is_stuck: Bool, has_changed: Bool }
 
 // What has to be kept of one report, besides its dump, to follow its blockers into the next.
 pub type Trail {
@@ -33,8 +30,7 @@ pub fn Trail.new() -> Trail {
   Trail {}
 }
 
-// Returns the trail of the next dump, with the blockers that were found in it. There is a movement
-// for each of its threads.
+// Returns the trail of the next dump, with the blockers that were found in it.
 pub fn Trail.follow(
   self,
   seen: ProofOnly<List<Reported>>,
@@ -48,7 +44,7 @@ pub fn Trail.follow(
   spec latest = snapshot_of(dump)
   proved require @is_left_by(seen, previous) and are_in(dump, found)
   proved require locks.are_waits(dump.threads, waits)
-  proved require are_movements(dump.threads.size, seen, dump, movements)
+  proved require are_movements(previous, dump, movements)
   claim blockers.are_alike(found, result.blockers)
   claim every blocker in result.blockers {
     continuity.is_followed(seen, latest, is_cut_short, blocker)
@@ -84,7 +80,7 @@ pub fn Trail.follow(
     dumps = if continues is some(at) { one_more(@blockers[at].dumps) } else { 1 }
     trend: Trend = if continues is not none {
       trend_of_continued(movements, blocker)
-    } else if @is_handed_over(seen, proof_only(previous), dump, owners, movements, blocker) {
+    } else if @is_handed_over(proof_only(previous), dump, owners, movements, blocker) {
       :handed_over
     } else if @is_whole and not is_cut_short {
       :new
@@ -129,7 +125,7 @@ pub fn Trail.find_cleared(
   dump: Dump,
   movements: [Movement],
 ) -> List<Size> {
-  proved require are_in(previous, @blockers) and tell_unmoved(previous, dump, movements)
+  proved require are_in(previous, @blockers) and are_movements(previous, dump, movements)
   claim continuity.are_cleared(@reported(previous), next.reported(dump), result)
 
   if not next.is_whole or @blockers.is_empty() { return [] }
@@ -159,16 +155,12 @@ fn unmoved_threads(
   dump: ProofOnly<Dump>,
   movements: [Movement],
 ) -> Set<Size> {
-  proved require tell_unmoved(previous, dump, movements)
+  proved require are_movements(previous, dump, movements)
   claim every was: Size {
-    result.has(was) == continuity.is_unmoved(snapshot_of(previous), was, snapshot_of(dump))
+    result.has(was) == stillness.is_unmoved_in(snapshot_of(previous), was, snapshot_of(dump))
   }
 
-  Set.of(movements.filter_map(movement => if movement.is_unmoved {
-    movement.earlier
-  } else {
-    none
-  }))
+  Set.of(movements.filter_map(movement => if movement is :unmoved(was) { was } else { none }))
 }
 
 // A blocker can only continue one with the same identity.
@@ -225,15 +217,15 @@ fn Trail.find_continued(
 ) -> Size? {
   proved require @describes(previous) and are_positions(previous, @blockers, positions)
   proved require is_in(dump, blocker) and are_owners(dump, owners)
-  proved require tell_unmoved(previous, dump, movements)
+  proved require are_movements(previous, dump, movements)
   claim continuity.is_link(@reported(previous), snapshot_of(dump), blocker, result)
 
   at = try positions.get(identity_of(dump, blocker))
   thread = blocker.lone_thread() else return at
   was = try @blockers[at].lone_thread()
-  prove movements[thread].is_unmoved
-    == continuity.is_unmoved(snapshot_of(previous), was, snapshot_of(dump))
-  if movements[thread].is_unmoved { return at }
+  prove (movements[thread] is :unmoved(_))
+    == stillness.is_unmoved_in(snapshot_of(previous), was, snapshot_of(dump))
+  if movements[thread] is :unmoved(_) { return at }
 
   prove every lock in dump.threads[thread].holds {
     if owners.has(lock) and @owners.get(lock) == was {
@@ -254,33 +246,33 @@ fn Trail.earlier_owners(self, thread: Thread, owners: Map<Text, Size>) -> List<S
   thread.holds.filter_map(lock => if owners.has(lock) { @owners.get(lock) } else { none })
 }
 
+// A blamed thread holds a lock that's waited for, so it's stuck whenever it's unmoved.
 fn trend_of_continued(movements: [Movement], blocker: Blocker) -> Trend {
   proved require every at in blocker.threads { at < movements.size }
 
-  if not blocker.threads.is_empty() and blocker.threads.all(at => movements[at].is_stuck) {
+  if not blocker.threads.is_empty() and blocker.threads.all(at => movements[at] is :unmoved(_)) {
     return :frozen
   }
 
-  if blocker.threads.any(at => movements[at].has_changed) { :busy } else { :lasting }
+  if blocker.threads.any(at => movements[at] is :moved(_)) { :busy } else { :lasting }
 }
 
 fn Trail.is_handed_over(
   self,
-  seen: ProofOnly<List<Reported>>,
   previous: ProofOnly<Dump>,
   dump: Dump,
   owners: Map<Text, Size>,
   movements: [Movement],
   blocker: Blocker,
 ) -> Bool {
-  proved require @is_left_by(seen, previous) and is_in(dump, blocker) and are_owners(dump, owners)
-  proved require are_movements(dump.threads.size, seen, dump, movements)
+  proved require @describes(previous) and is_in(dump, blocker) and are_owners(dump, owners)
+  proved require are_movements(previous, dump, movements)
   claim result == continuity.is_handed_over(snapshot_of(previous), snapshot_of(dump), blocker)
 
   thread = blocker.lone_thread() else return false
   prove every was in @earlier_owners(dump.threads[thread], owners) {
     was < previous.threads.size
-      and (was == movements[thread].earlier)
+      and (was == movements[thread].earlier())
         == (previous.threads[was].id == dump.threads[thread].id)
   }
 
@@ -290,7 +282,7 @@ fn Trail.is_handed_over(
     }
   }
 
-  @earlier_owners(dump.threads[thread], owners).any(was => was != movements[thread].earlier)
+  @earlier_owners(dump.threads[thread], owners).any(was => was != movements[thread].earlier())
 }
 
 // Returns the frames that the blocker's stacks now have in common, and the count to report.

@@ -2,9 +2,11 @@
 
 part of trends
 
-// The blocker's threads are in the dump.
+// The blocker's threads are in the dump, and those that it blames are on one side of a wait.
 spec fn is_in(dump: Dump, blocker: Blocker) -> Bool {
-  (every at in blocker.threads { at < dump.threads.size })
+  (every at in blocker.threads {
+    at < dump.threads.size and stillness.matters(snapshot_of(dump), dump.threads[at])
+  })
     and (every at in blocker.held_up { at < dump.threads.size })
     and chains.has_no_repeats(blocker.threads)
     and if blocker.cause is :thread | :cut_off_thread { blocker.threads.size == 1 } else { true }
@@ -17,6 +19,10 @@ pub spec fn are_in(dump: Dump, found: [Blocker]) -> Bool {
 pub proof fn blockers_are_in(dump: Dump, found: [Blocker]) {
   require blockers.are_blockers(dump.threads, dump.groups, found)
   claim are_in(dump, found)
+
+  prove every blocker in found { is_in(dump, blocker) } by {
+    blockers.nobody_else_is_blamed(dump, blocker)
+  }
 }
 
 spec fn are_owners(dump: Dump, owners: Map<Text, Size>) -> Bool {
@@ -113,36 +119,4 @@ proof fn same_waits_sort_alike(
     prove every wait in b { a.has((wait.0, wait.1)) }
     same_members_sorted(a, b, (x, y) => x < y)
   }
-}
-
-// There is a movement for each thread below the limit.
-pub spec fn are_movements(limit: Int, seen: [Reported], dump: Dump, movements: [Movement]) -> Bool {
-  previous = last_of(seen).dump
-  movements.size == limit and limit <= dump.threads.size and every at, movement in movements {
-    thread = dump.threads[at]
-    movement.earlier == previous.threads.find_where(each => each.id == thread.id)
-      and movement.is_unmoved
-        == (movement.earlier is some(was)
-          and stillness.is_same(previous, previous.threads[was], snapshot_of(dump), thread))
-      and movement.is_stuck == stillness.appears_stuck(seen, snapshot_of(dump), thread)
-      and movement.has_changed == continuity.has_changed(previous, snapshot_of(dump), thread)
-  }
-}
-
-// There is a movement for each thread, which is unmoved just where the previous dump has the same.
-spec fn tell_unmoved(previous: Dump, dump: Dump, movements: [Movement]) -> Bool {
-  movements.size == dump.threads.size
-    and every at, movement in movements {
-      every was: Size {
-        (movement.is_unmoved and movement.earlier == was)
-          == (was < previous.threads.size
-            and stillness.is_same(
-              snapshot_of(previous),
-              previous.threads[was],
-              snapshot_of(dump),
-              dump.threads[at],
-            ))
-      }
-    }
-    and every movement in movements { not movement.is_unmoved or movement.earlier is not none }
 }
