@@ -145,6 +145,12 @@ pub spec fn is_alike(a: Blocker, b: Blocker) -> Bool {
   a.cause == b.cause and a.threads == b.threads and a.lock == b.lock and a.held_up == b.held_up
 }
 
+pub spec fn differ_only_in_likely_owners(a: [Blocker], b: [Blocker]) -> Bool {
+  a.size == b.size and every at, blocker in b {
+    blocker == Blocker { ..a[at], likely_owner: blocker.likely_owner }
+  }
+}
+
 // Chains that stop at one lock share a root, though they end at different waiters. Each thread in
 // a chain looks its root up, so a lock is given by its first waiter and not by its name, which may
 // be of any length.

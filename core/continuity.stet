@@ -1,5 +1,5 @@
-// How blockers are followed from report to report, by the rules in README.md. Trail is proved to
-// agree with this, so it mustn't share any of Trail's helpers.
+// How blockers are followed from report to report, by the rules in README.md. trends.stet and
+// likely_owners.stet are proved to agree with this, so it mustn't share any of their helpers.
 
 import ./blockers { Blocker, LikelyOwner, Trend }
 import ./chains
@@ -214,7 +214,23 @@ pub spec fn was_seen(earlier: [Reported], lock: Text?, likely_owner: LikelyOwner
     and held_alone(earlier[earlier.size - owner.dumps_ago].dump, owner, held)
 }
 
-// All that the blocker says about earlier reports is right.
+// This is just what the blocker should have for a likely owner.
+pub spec fn is_rightly_named(
+  earlier: [Reported],
+  latest: Snapshot,
+  is_cut_short: Bool,
+  blocker: Blocker,
+  owner: LikelyOwner?,
+) -> Bool {
+  was_seen(earlier, blocker.lock, owner)
+    and if is_cut_short and blocker.cause == :unknown_owner {
+      is_likely_owner(earlier, latest, blocker.lock, blocker.continues, owner)
+    } else {
+      owner is none
+    }
+}
+
+// All else that the blocker says about earlier reports is right.
 pub spec fn is_followed(
   earlier: [Reported],
   latest: Snapshot,
@@ -230,12 +246,6 @@ pub spec fn is_followed(
       whole_stack(latest, blocker),
       blocker.steady_frames,
     )
-    and (if is_cut_short and blocker.cause == :unknown_owner {
-      is_likely_owner(earlier, latest, blocker.lock, blocker.continues, blocker.likely_owner)
-    } else {
-      blocker.likely_owner is none
-    })
-    and was_seen(earlier, blocker.lock, blocker.likely_owner)
     and blocker.dumps
       == if blocker.continues is some(at) { previous.blockers[at].dumps + 1 } else { 1 }
 }
@@ -263,6 +273,7 @@ pub spec fn are_followed(earlier: [Reported], latest: Reported, cleared: [Size])
   opaque
   (every blocker in latest.blockers {
     is_followed(earlier, latest.dump, latest.is_cut_short, blocker)
+      and is_rightly_named(earlier, latest.dump, latest.is_cut_short, blocker, blocker.likely_owner)
   }) and are_cleared(last_of(earlier), latest, cleared)
 }
 

@@ -1,10 +1,11 @@
-// Compares each dump with the previous one, to find the threads that appear stuck and to follow the
-// blockers.
+// Compares each dump with the previous one, to find the threads that appear stuck, to follow the
+// blockers and to name their likely owners.
 
 import ./blockers { Blocker }
 import ./continuity { are_followed }
 import ./counts { one_more }
 import ./dump { Dump, Thread }
+import ./likely_owners { LikelyOwners }
 import ./locks { Wait }
 import ./movement { Movement, are_movements }
 import ./reported { Reported, last_of, snapshot_of }
@@ -19,9 +20,10 @@ pub type History {
   pub readonly previous: Dump = Dump(),
   dumps_unmoved: List<Int> = [],  // This has a count for each thread of the previous dump.
   trail: Trail = Trail(),
+  likely_owners: LikelyOwners = LikelyOwners(),
   pub readonly seen: ProofOnly<List<Reported>> = proof_only([]),  // This has every report so far.
 }
-  claim @trail.is_left_by(@seen, @previous)
+  claim @trail.is_left_by(@seen, @previous) and @likely_owners.are_left_by(@seen)
   claim @dumps_unmoved.size == @previous.threads.size
   claim every at, thread in @previous.threads {
     @seen.size > 0
@@ -58,16 +60,19 @@ pub fn History.advance(
   dumps_unmoved = @count_unmoved(proof_only(dump), movements)
   stuck = find_stuck(@seen, dump, waits, dumps_unmoved)
   trail = @trail.follow(@seen, @previous, dump, is_cut_short, waits, movements, found)
-  spec report = Reported { dump: latest, is_cut_short, blockers: trail.blockers }
   cleared = @trail.find_cleared(@previous, trail, dump, movements)
+  likely = @likely_owners.after(@seen, @previous, dump, is_cut_short, trail.blockers)
+  spec report = Reported { dump: latest, is_cut_short, blockers: likely.added_to(trail.blockers) }
   self = History {
     previous: dump,
     dumps_unmoved,
     trail,
+    likely_owners: likely,
     seen: proof_only(earlier_dumps + [report]),
   }
 
-  Comparison { stuck, blockers: @trail.blockers, cleared }
+  // The blockers are copied only now that the previous dump is freed, to need less memory.
+  Comparison { stuck, blockers: @likely_owners.added_to(@trail.blockers), cleared }
 }
 
 // There is a count for each thread, of the dumps in a row that show it unmoved.

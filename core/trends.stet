@@ -2,7 +2,7 @@
 
 part trends_lemmas
 
-import ./blockers { Blocker, LikelyOwner, Trend }
+import ./blockers { Blocker, Trend }
 import ./chains
 import ./continuity { has_wait, have_same_waits, one_thread, owns_wanted, stacks_of, whole_stack }
 import ./counts { one_more }
@@ -12,17 +12,23 @@ import ./movement { Movement, are_movements }
 import ./reported { Reported, last_of, snapshot_of }
 import ./steady { Common }
 import ./stillness
-import ./suspects { Suspects }
 
 // What has to be kept of one report, besides its dump, to follow its blockers into the next.
 pub type Trail {
-  is_whole: Bool = false,  // This is false too before the first report.
-  pub readonly blockers: List<Blocker> = [],
-  common: List<Common?> = [],       // This has an entry for each blocker.
-  owners: Map<Text, Size> = Map(),  // This has each waited-for lock whose owner is known.
-  suspects: Suspects = Suspects(),  // These are the blockers' likely owners.
+  is_whole: Bool = false,                     // This is false too before the first report.
+  pub readonly blockers: List<Blocker> = [],  // These have no likely owners.
+  common: List<Common?> = [],                 // This has an entry for each blocker.
+  owners: Map<Text, Size> = Map(),            // This has each waited-for lock whose owner is known.
 }
   claim @common.size == @blockers.size
+
+// A dump whose blockers are being followed, with what they are all judged by.
+data NextDump {
+  dump: read Dump,
+  is_cut_short: Bool,
+  owners: read Map<Text, Size>,  // This has each waited-for lock whose owner is known.
+  movements: [Movement],
+}
 
 pub fn Trail.new() -> Trail {
   claim result.is_left_by([], Dump())
@@ -57,64 +63,26 @@ pub fn Trail.follow(
 
   positions = positions_by_identity(previous, @blockers)
   owners = locks.known_owners(waits)
-  prove are_owners(dump, owners)
-
-  // These are of every lock, since nobody need have been waiting for it then.
-  (earlier_holders, suspects) = if is_cut_short
-      and found.any(blocker => blocker.cause == :unknown_owner) {
-    (locks.find_holders(previous.threads), @suspects.after(seen, previous, dump))
-  } else {
-    (Map<Text, List<Size>>(), Suspects())
-  }
+  next = NextDump { dump, is_cut_short, owners, movements }
+  prove next.comes_after(previous)
 
   var followed = List<Blocker>(), common = List<Common?>()
   for done, blocker in found {
     invariant blockers.are_alike(found[..done], followed) and common.size == done
-    invariant suspects.cover(followed)
     invariant every each in followed { continuity.is_followed(seen, latest, is_cut_short, each) }
     invariant every at, each in followed {
       is_common(dump, each, common[at], stacks_of(seen, each.continues) + whole_stack(latest, each))
     }
 
-    continues = @find_continued(proof_only(previous), positions, dump, owners, movements, blocker)
+    continues = @find_continued(proof_only(previous), positions, next, blocker)
     dumps = if continues is some(at) { one_more(@blockers[at].dumps) } else { 1 }
-    trend: Trend = if continues is not none {
-      trend_of_continued(movements, blocker)
-    } else if @is_handed_over(proof_only(previous), dump, owners, movements, blocker) {
-      :handed_over
-    } else if @is_whole and not is_cut_short {
-      :new
-    } else {
-      :unsure
-    }
-
-    prove trend == continuity.trend_of(seen, latest, is_cut_short, Blocker { ..blocker, continues })
+    trend = @trend_of(seen, proof_only(previous), next, blocker, continues)
     (frames, steady_frames) = @compare_stacks(seen, previous, dump, blocker, continues)
     common.push(frames)
-    likely_owner = if is_cut_short and blocker.cause == :unknown_owner {
-      @find_likely_owner(
-        seen,
-        previous,
-        proof_only(dump),
-        earlier_holders,
-        suspects,
-        blocker,
-        continues,
-      )
-    } else {
-      none
-    }
-
-    followed.push(Blocker { ..blocker, continues, dumps, trend, steady_frames, likely_owner })
+    followed.push(Blocker { ..blocker, continues, dumps, trend, steady_frames })
   }
 
-  Trail {
-    is_whole: not is_cut_short,
-    blockers: followed,
-    common,
-    owners,
-    suspects: suspects.named_by(followed),
-  }
+  Trail { is_whole: not is_cut_short, blockers: followed, common, owners }
 }
 
 // Returns the positions of this trail's blockers that have cleared in the next.
@@ -210,30 +178,28 @@ fn Trail.find_continued(
   self,
   previous: ProofOnly<Dump>,
   positions: Map<Identity, Size>,
-  dump: Dump,
-  owners: Map<Text, Size>,
-  movements: [Movement],
+  next: NextDump,
   blocker: Blocker,
 ) -> Size? {
   proved require @describes(previous) and are_positions(previous, @blockers, positions)
-  proved require is_in(dump, blocker) and are_owners(dump, owners)
-  proved require are_movements(previous, dump, movements)
-  claim continuity.is_link(@reported(previous), snapshot_of(dump), blocker, result)
+  proved require is_in(next.dump, blocker) and next.comes_after(previous)
+  claim continuity.is_link(@reported(previous), snapshot_of(next.dump), blocker, result)
 
-  at = try positions.get(identity_of(dump, blocker))
+  at = try positions.get(identity_of(next.dump, blocker))
   thread = blocker.lone_thread() else return at
   was = try @blockers[at].lone_thread()
-  prove (movements[thread] is :unmoved(_))
-    == stillness.is_unmoved_in(snapshot_of(previous), was, snapshot_of(dump))
-  if movements[thread] is :unmoved(_) { return at }
+  prove (next.movements[thread] is :unmoved(_))
+    == stillness.is_unmoved_in(snapshot_of(previous), was, snapshot_of(next.dump))
+  if next.movements[thread] is :unmoved(_) { return at }
 
-  prove every lock in dump.threads[thread].holds {
-    if owners.has(lock) and @owners.get(lock) == was {
-      owns_wanted(snapshot_of(dump), thread, lock) and owns_wanted(snapshot_of(previous), was, lock)
+  prove every lock in next.dump.threads[thread].holds {
+    if next.owners.has(lock) and @owners.get(lock) == was {
+      owns_wanted(snapshot_of(next.dump), thread, lock)
+        and owns_wanted(snapshot_of(previous), was, lock)
     }
   }
 
-  if @earlier_owners(dump.threads[thread], owners).has(was) { at } else { none }
+  if @earlier_owners(next.dump.threads[thread], next.owners).has(was) { at } else { none }
 }
 
 // Returns who owned each of this thread's locks before, for those that both dumps wait for and know
@@ -246,43 +212,55 @@ fn Trail.earlier_owners(self, thread: Thread, owners: Map<Text, Size>) -> List<S
   thread.holds.filter_map(lock => if owners.has(lock) { @owners.get(lock) } else { none })
 }
 
-// A blamed thread holds a lock that's waited for, so it's stuck whenever it's unmoved.
-fn trend_of_continued(movements: [Movement], blocker: Blocker) -> Trend {
-  proved require every at in blocker.threads { at < movements.size }
+fn Trail.trend_of(
+  self,
+  seen: ProofOnly<List<Reported>>,
+  previous: ProofOnly<Dump>,
+  next: NextDump,
+  blocker: Blocker,
+  continues: Size?,
+) -> Trend {
+  proved require @is_left_by(seen, previous) and next.comes_after(previous)
+  proved require is_in(next.dump, blocker)
+  claim result == continuity.trend_of(seen, snapshot_of(next.dump), next.is_cut_short, Blocker {
+    ..blocker,
+    continues,
+  })
 
-  if not blocker.threads.is_empty() and blocker.threads.all(at => movements[at] is :unmoved(_)) {
+  if continues is none {
+    if @is_handed_over(previous, next, blocker) { return :handed_over }
+    return if @is_whole and not next.is_cut_short { :new } else { :unsure }
+  }
+
+  // A blamed thread holds a lock that's waited for, so it's stuck whenever it's unmoved.
+  blamed = blocker.threads
+  if not blamed.is_empty() and blamed.all(at => next.movements[at] is :unmoved(_)) {
     return :frozen
   }
 
-  if blocker.threads.any(at => movements[at] is :moved(_)) { :busy } else { :lasting }
+  if blamed.any(at => next.movements[at] is :moved(_)) { :busy } else { :lasting }
 }
 
-fn Trail.is_handed_over(
-  self,
-  previous: ProofOnly<Dump>,
-  dump: Dump,
-  owners: Map<Text, Size>,
-  movements: [Movement],
-  blocker: Blocker,
-) -> Bool {
-  proved require @describes(previous) and is_in(dump, blocker) and are_owners(dump, owners)
-  proved require are_movements(previous, dump, movements)
-  claim result == continuity.is_handed_over(snapshot_of(previous), snapshot_of(dump), blocker)
+fn Trail.is_handed_over(self, previous: ProofOnly<Dump>, next: NextDump, blocker: Blocker) -> Bool {
+  proved require @describes(previous) and is_in(next.dump, blocker) and next.comes_after(previous)
+  claim result == continuity.is_handed_over(snapshot_of(previous), snapshot_of(next.dump), blocker)
 
   thread = blocker.lone_thread() else return false
-  prove every was in @earlier_owners(dump.threads[thread], owners) {
+  prove every was in @earlier_owners(next.dump.threads[thread], next.owners) {
     was < previous.threads.size
-      and (was == movements[thread].earlier())
-        == (previous.threads[was].id == dump.threads[thread].id)
+      and (was == next.movements[thread].earlier())
+        == (previous.threads[was].id == next.dump.threads[thread].id)
   }
 
-  prove every lock in dump.threads[thread].holds {
-    if owners.has(lock) and @owners.get(lock) is some(was) {
-      owns_wanted(snapshot_of(dump), thread, lock) and owns_wanted(snapshot_of(previous), was, lock)
+  prove every lock in next.dump.threads[thread].holds {
+    if next.owners.has(lock) and @owners.get(lock) is some(was) {
+      owns_wanted(snapshot_of(next.dump), thread, lock)
+        and owns_wanted(snapshot_of(previous), was, lock)
     }
   }
 
-  @earlier_owners(dump.threads[thread], owners).any(was => was != movements[thread].earlier())
+  @earlier_owners(next.dump.threads[thread], next.owners)
+    .any(was => was != next.movements[thread].earlier())
 }
 
 // Returns the frames that the blocker's stacks now have in common, and the count to report.
@@ -311,47 +289,4 @@ fn Trail.compare_stacks(
   }
 
   (steady.first(stack), none)
-}
-
-fn Trail.find_likely_owner(
-  self,
-  seen: ProofOnly<List<Reported>>,
-  previous: Dump,
-  dump: ProofOnly<Dump>,
-  earlier_holders: Map<Text, List<Size>>,
-  suspects: Suspects,
-  blocker: Blocker,
-  continues: Size?,
-) -> LikelyOwner? {
-  proved require @is_left_by(seen, previous)
-    and locks.are_holders(previous.threads, earlier_holders)
-  proved require suspects.follow_from(@suspects, seen, dump)
-  proved require if continues is some(at) {
-    at < @blockers.size and @blockers[at].lock == blocker.lock
-  }
-
-  claim if result is some(owner) { suspects.has(owner.dumps_ago, owner.thread) }
-  claim continuity.was_seen(seen, blocker.lock, result)
-  claim continuity.is_likely_owner(seen, snapshot_of(dump), blocker.lock, continues, result)
-
-  lock = try blocker.lock
-  proof locks.only_holder_is_listed_alone(previous.threads, earlier_holders, lock)
-  if earlier_holders.get(lock) is some([thread]) {
-    if not suspects.has(1, thread) { return none }
-    holder = previous.threads[thread]
-    return LikelyOwner { dumps_ago: 1, thread, id: shorten(holder.id), name: shorten(holder.name) }
-  }
-
-  was = try @blockers[try continues].likely_owner
-  dumps_ago = one_more(was.dumps_ago)
-  if suspects.has(dumps_ago, was.thread) { LikelyOwner { ..was, dumps_ago } } else { none }
-}
-
-// A likely owner is repeated for each of its locks and in each cut dump that follows, so a very
-// long id or name would make the reports far larger than the upload.
-fn shorten(text: Str) -> Text {
-  claim continuity.is_shortened(result, text)
-
-  start = text.first_chars(200)
-  if start.size < text.size { start + "…" } else { text }
 }

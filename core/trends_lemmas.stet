@@ -1,4 +1,5 @@
-// What a trail knows of its dump, and why equal identities mean the same waits.
+// The terms that trends.stet's claims use for blockers, lock owners, trails, steady frames and
+// identities, and the lemmas about them.
 
 part of trends
 
@@ -33,6 +34,10 @@ spec fn are_owners(dump: Dump, owners: Map<Text, Size>) -> Bool {
   }
 }
 
+spec fn NextDump.comes_after(self, previous: Dump) -> Bool {
+  are_owners(@dump, @owners) and are_movements(previous, @dump, @movements)
+}
+
 spec fn Trail.describes(self, dump: Dump) -> Bool {
   are_in(dump, @blockers) and are_owners(dump, @owners)
 }
@@ -43,22 +48,14 @@ spec fn Trail.reported(self, dump: Dump) -> Reported {
 
 // This is the trail of the last of these reports, whose dump this is.
 pub spec fn Trail.is_left_by(self, seen: [Reported], dump: Dump) -> Bool {
-  last_of(seen) == @reported(dump)
+  last = last_of(seen)
+  last.dump == snapshot_of(dump)
+    and last.is_cut_short != @is_whole
+    and blockers.differ_only_in_likely_owners(@blockers, last.blockers)
     and @describes(dump)
-    and were_seen(seen)
-    and @suspects.are_from(seen[..max(seen.size - 1, 0)])
-    and @suspects.cover(@blockers)
     and every at: Size {
       at >= @blockers.size or is_common(dump, @blockers[at], @common[at], stacks_of(seen, at))
     }
-}
-
-// Each likely owner in the last of these reports is borne out by one of the others.
-spec fn were_seen(seen: [Reported]) -> Bool {
-  last = seen.last() else return true
-  every blocker in last.blockers {
-    continuity.was_seen(seen[..seen.size - 1], blocker.lock, blocker.likely_owner)
-  }
 }
 
 spec fn is_common(dump: Dump, blocker: Blocker, common: Common?, stacks: [Stack]) -> Bool {
