@@ -178,7 +178,8 @@ fn suspect_of(thread: Thread) -> Suspect {
 }
 
 // A likely owner is repeated for each of its locks and in each cut dump that follows, so a very
-// long id or name would make the reports far larger than the upload.
+// long id or name would make the reports far larger than the upload. triage's print.go
+// shortens its other names to the same limit.
 fn shorten(text: Str) -> Text {
   claim continuity.is_shortened(result, text)
 

@@ -93,6 +93,11 @@ func (r *Reader) Push(chunk []byte) ([]Event, error) {
 // split cuts a chunk at the last line break in each 64 KiB, since the library
 // holds all the events of a piece at once. It cuts no line, which the library
 // would have to copy, even if that were a long comment or a run of NULs.
+//
+// It steps by fixed blocks, so that each piece ends just the lines that a caller's
+// own piece of 64 KiB would, and has the same events. Stepping from the last cut
+// would shift the pieces, and one could then hold more reports than any of the
+// caller's, and need more memory than Push promises.
 func split(chunk []byte) (pieces [][]byte) {
 	const size = 64 << 10
 	start := 0

@@ -36,7 +36,7 @@ type triage struct {
 	log        io.Writer
 	asJSON     bool
 	sawBadLine bool
-	blockers   []pastBlocker // those of the last report, in any upload
+	previous   []blockerSummary // those of the last report, in any upload
 }
 
 func (t *triage) run(paths []string, stdin io.Reader) error {
@@ -103,7 +103,9 @@ func (t *triage) show(name string, events []threaddump.Event) error {
 				return err
 			}
 		default:
-			t.blockers = printer{t.out, event.Report, t.blockers}.print()
+			p := newPrinter(t.out, event.Report, t.previous)
+			p.print()
+			t.previous = p.summaries
 		}
 		if err := t.out.Flush(); err != nil {
 			return err

@@ -14,18 +14,32 @@ import (
 type printer struct {
 	out io.Writer
 	*threaddump.Report
-	previous []pastBlocker // one for each blocker of the previous report
+	stuckFor  []int            // the count of dumps for each thread, or 0 if it isn't stuck
+	summaries []blockerSummary // one for each blocker
+	previous  []blockerSummary // the previous report's summaries
 }
 
-// A pastBlocker has what the next report's text needs, so that the whole of a
-// large report isn't kept for it.
-type pastBlocker struct {
+// A blockerSummary has all that the next report's text needs of a blocker, so
+// that the whole of a large report isn't kept for it.
+type blockerSummary struct {
 	description string
 	heldUp      int
 }
 
-// print returns what the next report's printer needs of this one.
-func (p printer) print() []pastBlocker {
+func newPrinter(out io.Writer, report *threaddump.Report, previous []blockerSummary) printer {
+	p := printer{out: out, Report: report, previous: previous}
+	p.stuckFor = make([]int, len(report.Threads))
+	for _, stuck := range report.Stuck {
+		p.stuckFor[stuck.Thread] = stuck.Dumps
+	}
+	p.summaries = make([]blockerSummary, len(report.Blockers))
+	for at, blocker := range report.Blockers {
+		p.summaries[at] = blockerSummary{p.describe(blocker), len(blocker.HeldUp)}
+	}
+	return p
+}
+
+func (p printer) print() {
 	ending := ""
 	if p.IsCutShort {
 		ending = ", cut short"
@@ -37,14 +51,13 @@ func (p printer) print() []pastBlocker {
 		p.printWaits(cycle)
 	}
 	p.printMain()
-	blockers := p.printBlockers()
+	p.printBlockers()
 	for _, cleared := range p.Cleared {
 		p.line("  cleared: %s", p.previous[cleared].description)
 	}
 	p.printStuck()
 	p.printGroups()
 	p.line("")
-	return blockers
 }
 
 func (p printer) printMain() {
@@ -67,9 +80,8 @@ func (p printer) printMain() {
 func (p printer) printMainWithoutWait() {
 	main := p.Main.Thread
 	thread := p.Threads[main]
-	at := slices.IndexFunc(p.Stuck, func(stuck threaddump.Stuck) bool { return stuck.Thread == main })
-	if at >= 0 {
-		p.line("  main thread stuck for %d dumps%s: %s", p.Stuck[at].Dumps, p.place(thread.Group), p.name(main))
+	if p.stuckFor[main] > 0 {
+		p.line("  main thread stuck for %d dumps%s: %s", p.stuckFor[main], p.place(thread.Group), p.name(main))
 	} else if thread.State == threaddump.Blocked {
 		p.line("  main thread blocked%s: %s", p.place(thread.Group), p.name(main))
 	}
@@ -83,24 +95,16 @@ func (p printer) printWaits(chain []int) {
 	}
 }
 
-func (p printer) printBlockers() []pastBlocker {
-	isStuck := make([]bool, len(p.Threads))
-	for _, stuck := range p.Stuck {
-		isStuck[stuck.Thread] = true
-	}
-
-	var printed []pastBlocker
-	for _, blocker := range p.Blockers {
+func (p printer) printBlockers() {
+	for at, blocker := range p.Blockers {
 		stuck := 0
 		for _, thread := range blocker.HeldUp {
-			if isStuck[thread] {
+			if p.stuckFor[thread] > 0 {
 				stuck++
 			}
 		}
-		description, heldUp := p.describe(blocker), len(blocker.HeldUp)
 		p.line("  %s held up by %s%s (%s; %d of them stuck)",
-			count(heldUp), description, likelyOwner(blocker), p.trend(blocker), stuck)
-		printed = append(printed, pastBlocker{description, heldUp})
+			count(len(blocker.HeldUp)), p.summaries[at].description, likelyOwner(blocker), p.trend(blocker), stuck)
 
 		if blocker.Cause == threaddump.CauseThread || blocker.Cause == threaddump.CauseCutOffThread {
 			steady := 0
@@ -110,7 +114,6 @@ func (p printer) printBlockers() []pastBlocker {
 			p.printStack(p.Groups[p.Threads[blocker.Threads[0]].Group].Stack, steady)
 		}
 	}
-	return printed
 }
 
 func (p printer) trend(blocker threaddump.Blocker) string {
@@ -126,17 +129,17 @@ func (p printer) trend(blocker threaddump.Blocker) string {
 func (p printer) printStuck() {
 	var groups []int
 	threads, dumps := map[int][]int{}, map[int]int{}
-	for _, stuck := range p.Stuck {
-		thread := p.Threads[stuck.Thread]
-		if thread.WaitsFor != "" {
+	for thread, stuckFor := range p.stuckFor {
+		if stuckFor == 0 || p.Threads[thread].WaitsFor != "" {
 			continue
 		}
-		if threads[thread.Group] == nil {
-			groups = append(groups, thread.Group)
-			dumps[thread.Group] = stuck.Dumps
+		group := p.Threads[thread].Group
+		if threads[group] == nil {
+			groups = append(groups, group)
+			dumps[group] = stuckFor
 		}
-		threads[thread.Group] = append(threads[thread.Group], stuck.Thread)
-		dumps[thread.Group] = min(dumps[thread.Group], stuck.Dumps)
+		threads[group] = append(threads[group], thread)
+		dumps[group] = min(dumps[group], stuckFor)
 	}
 
 	for _, group := range groups {
@@ -205,19 +208,23 @@ func likelyOwner(blocker threaddump.Blocker) string {
 	if owner.DumpsAgo != 1 {
 		ago = fmt.Sprintf("%d dumps", owner.DumpsAgo)
 	}
+	// The library has already shortened the name and the id.
 	return fmt.Sprintf(", likely %s, seen %s ago", nameWithID(owner.Name, owner.ID), ago)
 }
 
 func (p printer) name(thread int) string {
-	return nameWithID(p.Threads[thread].Name, p.Threads[thread].ID)
+	return nameWithID(shorten(p.Threads[thread].Name), shorten(p.Threads[thread].ID))
 }
 
 func nameWithID(name, id string) string {
-	return strings.TrimSpace(shorten(name) + " #" + shorten(id))
+	return strings.TrimSpace(name + " #" + id)
 }
 
 // A thread is named once for each lock that it shares, so a very long name or
-// id would make the output far larger than the upload.
+// id would make the output far larger than the upload. The library shortens only
+// a likely owner's, in core/likely_owners.stet. The limit here is meant to be the
+// same, so that a thread reads alike both ways, which
+// TestALikelyOwnerIsNamedAsAnyOtherThreadIs checks.
 func shorten(text string) string {
 	const shown = 200 // characters
 	if start := fmt.Sprintf("%.*s", shown, text); len(start) < len(text) {
