@@ -144,7 +144,7 @@ fn Snapshot.blame(self, at: Size) -> (Cause, List<Size>, Text?)? {
   )
 }
 
-fn Snapshot.is_unchanged(self, earlier: Snapshot, at: Size) -> Bool {
+fn Snapshot.is_unmoved(self, earlier: Snapshot, at: Size) -> Bool {
   was = earlier.threads.get(at) else return false
   now = @threads[at]
   was.state == now.state
@@ -158,8 +158,7 @@ fn stuck_at_end(snapshots: [Snapshot]) -> List<Stuck> {
   latest = snapshots[snapshots.size - 1]
   latest.matching(_ => true).filter_map(at => {
     var dumps = 1
-    while dumps < snapshots.size
-        and latest.is_unchanged(snapshots[snapshots.size - 1 - dumps], at) {
+    while dumps < snapshots.size and latest.is_unmoved(snapshots[snapshots.size - 1 - dumps], at) {
       dumps += 1
     }
 

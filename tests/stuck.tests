@@ -9,7 +9,7 @@ fn stuck_in(dumps: Str) -> List<List<Stuck>> {
 
 const spinning = "thread 1 running worker;at spin"
 
-test "a thread is stuck from its second unchanged dump, wherever it's listed" {
+test "a thread is stuck from its second dump unmoved, wherever it's listed" {
   expect stuck_in("{spinning}|thread 2 idle;{spinning}|{spinning};end")
     == [[], [Stuck { thread: 1, dumps: 2 }], [Stuck { thread: 0, dumps: 3 }]]
 }

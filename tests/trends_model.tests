@@ -52,7 +52,7 @@ fn run_of(earlier: [Report], now: Sighting) -> List<Sighting> {
 
 fn stack_of(report: Report, thread: Thread) -> Stack { report.groups[thread.group].stack }
 
-fn has_changed(previous: Report, report: Report, now: Thread) -> Bool {
+fn has_moved(previous: Report, report: Report, now: Thread) -> Bool {
   was = previous.threads.first_where(thread => thread.id == now.id) else return false
   if stack_of(previous, was).is_cut_off or stack_of(report, now).is_cut_off { return false }
 
@@ -64,14 +64,14 @@ fn is_unmoved(previous: Report, report: Report, was: Thread) -> Bool {
   now = report.threads.first_where(thread => thread.id == was.id) else return false
   not stack_of(previous, was).is_cut_off
     and not stack_of(report, now).is_cut_off
-    and not has_changed(previous, report, now)
+    and not has_moved(previous, report, now)
 }
 
 fn Sighting.trend_after(self, previous: Report) -> Trend {
   if sightings(previous).any(was => @continues(was)) {
     stuck = @report.stuck.count(entry => @blocker.threads.has(entry.thread))
     if stuck > 0 and stuck == @blocker.threads.size { return :frozen }
-    if @blamed().any(thread => has_changed(previous, @report, thread)) { return :busy }
+    if @blamed().any(thread => has_moved(previous, @report, thread)) { return :busy }
     return :lasting
   }
 

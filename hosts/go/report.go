@@ -35,8 +35,8 @@ type Report struct {
 	// Cleared has indexes into the Blockers of the Reader's previous report, in
 	// rising order. One has cleared if this dump isn't cut short, nothing
 	// continues it, and no thread that it held up still waits for the same lock.
-	// It hasn't if it blames some threads, and all are whole and the same in both
-	// dumps.
+	// It hasn't if it blames some threads, and all are unmoved, which means whole
+	// and alike in both dumps.
 	Cleared []int `json:"cleared"`
 
 	// Main is nil if no thread that was read is marked as the main one.
@@ -192,8 +192,8 @@ type MainThread struct {
 	WaitingBehind []int `json:"waiting_behind"`
 }
 
-// Stuck is a thread that should be moving, and hasn't since the previous dump.
+// Stuck is a thread that should be moving, and is unmoved since the previous dump.
 type Stuck struct {
 	Thread int `json:"thread"`
-	Dumps  int `json:"dumps"` // how many in a row show it unchanged, counting this one
+	Dumps  int `json:"dumps"` // how many in a row show it unmoved, counting this one
 }
