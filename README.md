@@ -1,61 +1,20 @@
 # threaddump
 
-Reads streaming thread dumps from a frozen app, folds identical stacks together, and follows lock waits to the few threads that are holding up the rest. It is written in Stet, and Go calls it through cgo.
+This library helps a triage team find out why an app froze. It reads the thread dumps that the app uploads, folds identical stacks together, and follows lock waits to the few threads that are holding up the rest. It reports deadlocks, what the main thread is waiting behind and which threads appear stuck, even when a dump is cut short. It is written in Stet, and a Go service calls it through cgo.
 
-## Build it and try it
+## Find a deadlock from Go
 
-You need Stet, Go 1.22 or later, and a C compiler.
+You need Stet, Go 1.22 or later, and a C compiler. From the top of this project, build the library, and make a Go module that uses it:
 
 ```sh
 stet release hosts/bridge.stet --lib c --name threaddump -o hosts/go/lib
-cd hosts/go
-go run ./cmd/triage ../../examples/freeze.txt
+mkdir -p tmp/demo
+cd tmp/demo
+go mod init demo
+go mod edit -require threaddump@v0.0.0 -replace threaddump=../../hosts/go
 ```
 
-`triage [-json] [FILE...]` is a small caller. It reads one process's uploads in order, or standard input, and exits with 1 after a bad line or a file that it can't read. Without `-json`, it shows just the first 200 characters of a thread's name or id. For the example's second dump, it begins:
-
-```text
-dump 09:44:05: 4 threads, cut short
-  deadlock
-    sync #7 waits for db
-    backup #8 waits for cache
-  main thread held up by the deadlock of sync #7, backup #8
-    ui #1 waits for cache
-    sync #7 waits for db
-    backup #8 waits for cache
-  3 threads held up by the deadlock of sync #7, backup #8 (unsure; 2 of them stuck)
-  1 thread held up by the unknown owner of socket (unsure; 0 of them stuck)
-```
-
-Over several dumps, a thread that spins with a lock looks like this:
-
-```text
-  200 threads held up by #3 (busy for 3 dumps; held up 200 before; 200 of them stuck)
-    at get:7
-    steady at evict:1
-    steady at run
-  cleared: the unknown owner of socket
-  12 threads stuck for 3 dumps at poll: #20, #21, #22, #23 and 8 more
-```
-
-A blocker's line has its [trend](#following-blockers), and one that is a thread has its stack below. Stuck threads that wait for a lock are only counted there. The others get a line for each stack, with the smallest of their counts of dumps.
-
-A main thread that waits for no lock gets the first of these lines if it is stuck, or else the second if its state is `blocked`. They give its innermost frame, if it has any:
-
-```text
-  main thread stuck for 2 dumps at read: ui #1
-  main thread blocked at read: ui #1
-```
-
-If a dump is cut before a lock's owner, the blocker's line and the main thread's name the [likely owner](#likely-owners), which a `cleared` line leaves out:
-
-```text
-  main thread held up by the unknown owner of pool, likely evictor #3, seen 1 dump ago
-```
-
-## Call it from Go
-
-Point your module at hosts/go, with `go mod edit -require threaddump@v0.0.0 -replace threaddump=PATH/hosts/go`.
+Save this program there as main.go. It pushes one dump in two chunks, as they might come from the network. The dump has two threads, and each waits for the lock that the other holds.
 
 ```go
 package main
@@ -98,6 +57,61 @@ func show(events []threaddump.Event, err error) {
 }
 ```
 
+Then `go run .` prints:
+
+```text
+ui is deadlocked on b
+sync is deadlocked on a
+```
+
+## Read a file of dumps
+
+The project also has a small command, `triage`, which prints reports for people to read. [examples/freeze.txt](examples/freeze.txt) has two dumps of an app that freezes, and the second is cut short. Once the library is built, run this from the top of the project:
+
+```sh
+go run -C hosts/go ./cmd/triage ../../examples/freeze.txt
+```
+
+The report on the second dump begins:
+
+```text
+dump 09:44:05: 4 threads, cut short
+  deadlock
+    sync #7 waits for db
+    backup #8 waits for cache
+  main thread held up by the deadlock of sync #7, backup #8
+    ui #1 waits for cache
+    sync #7 waits for db
+    backup #8 waits for cache
+  3 threads held up by the deadlock of sync #7, backup #8 (unsure; 2 of them stuck)
+  1 thread held up by the unknown owner of socket (unsure; 0 of them stuck)
+```
+
+## What's proved, and what's only tested
+
+Stet's compiler proves these things of the library, for uploads of any size:
+
+- A report has the threads that the text gives, however that text was split into chunks.
+- A deadlock is reported only when every wait in its cycle is in the same dump, and none is missed if each of its locks has one holder.
+- Group sizes add up exactly to the number of threads that were read.
+- A lock that no thread holds has an unknown owner, and nobody is blamed for a lock that they don't hold.
+- The stuck threads, the main thread's chain, and all that a report says about earlier ones follow the rules below.
+- Given enough memory, reading always finishes and never panics, short of 2^63 lines or dumps.
+
+These things are only tested:
+
+- The JSON and the Go code carry events to a caller intact. The tests cover concurrent callers, the memory limit and how `Push` splits a large chunk.
+- `triage` prints what is described here.
+- Time and output stay in proportion to an upload, and memory doesn't grow with the number of dumps.
+- A blocker, which is what a chain of waits ends at, never has two earlier ones that it could continue.
+- Groups, and blockers that hold up equally many, come in the right order. The order of deadlocks, and which thread of a cycle comes first, are checked only by examples.
+
+The proofs can't know about text that was lost before it reached the library. [The last section](#the-proofs-in-detail) says exactly what they cover, and where they stop. To check it all, run `stet prove --thorough` and `stet test --thorough --scripts`.
+
+The rest of this page gives the finer rules.
+
+## Using a Reader
+
 Use one Reader for each frozen process, and give it the uploads oldest first. A chunk may stop at any byte, and may be a whole stored upload: one call needs no more of `MaxMemory` than the same text does in pieces of 64 KiB, and no other caller's text gets into the middle of it. The events that it returns are in Go's heap, which `MaxMemory` doesn't limit. Call `EndUpload` after each upload, so that half a line can't run into the next one.
 
 A Reader keeps the current dump and the previous one, with each distinct stack folded, and the previous report's blockers, with their likely owners' whole ids. Three dumps of 300,000 threads with 20 frames each, 1 GB in all, took `triage` 8 s and 0.7 GB when they had 100 distinct stacks, and 32 s and 5.4 GB when no two stacks were alike. The layout has no size limits, so set `MaxMemory` if uploads come from strangers.
@@ -138,7 +152,7 @@ A state is `running`, `blocked` (on a lock, a disk or the network) or `idle` (as
 | `Blockers` | What the chains of waits end at, with the threads that each holds up, and the worst first. Each also has `Continues`, `Dumps`, `Trend`, `SteadyFrames` and `LikelyOwner`, as below. |
 | `Cleared` | The previous report's blockers that have cleared, by their rising indexes in its `Blockers`. |
 | `Main` | The chain that the main thread waits behind, and the threads that wait behind it. |
-| `Stuck` | The threads whose id, name, state, stack and locks are the same as in the previous dump. One that is idle or has no frames is left out, unless it waits for a lock or holds one that is waited for. |
+| `Stuck` | The threads that are [unmoved](#following-blockers) since the previous dump. One that is idle or has no frames is left out, unless it waits for a lock or holds one that is waited for. |
 
 ## Following blockers
 
@@ -179,11 +193,47 @@ But a thread that this dump shows whole, going by id, is never a likely owner in
 
 In JSON it is `"likely_owner":{"dumps_ago":1,"thread":1,"id":"3","name":"evictor"}`. The id and name are those in the report that saw it, and `thread` is its index in **that** report. One thread may be repeated for many locks and dumps, so after 200 characters of an id or a name, the rest is replaced by `…`.
 
+## What triage prints
+
+`triage [-json] [FILE...]` reads one process's uploads in order, or standard input. It exits with 1 after a bad line or a file that it can't read. With `-json`, it prints each report as a line of JSON. Without it, it shows just the first 200 characters of a thread's name or id.
+
+In these three dumps, a thread spins with a lock, and the last dump is cut before that thread:
+
+```sh
+tr ';' '\n' <<EOF | go run -C hosts/go ./cmd/triage
+dump 1;thread 1 blocked ui;main;waits pool;thread 3 running evictor;holds pool;at get:6;at run
+thread 20 running;at poll;thread 21 blocked;waits socket;end
+dump 2;thread 1 blocked ui;main;waits pool;thread 3 running evictor;holds pool;at get:7;at run
+thread 20 running;at poll;end
+dump 3;thread 1 blocked ui;main;waits pool
+EOF
+```
+
+The second report has these lines:
+
+```text
+  1 thread held up by evictor #3 (busy for 2 dumps; held up 1 before; 1 of them stuck)
+    at get:7
+    steady at run
+  cleared: the unknown owner of socket
+  1 thread stuck for 2 dumps at poll: #20
+```
+
+A blocker's line has its [trend](#following-blockers), and one that is a thread has its stack below. Stuck threads that wait for a lock are only counted there. The others get a line for each stack, with the smallest of their counts of dumps.
+
+In the third report, the blocker's line and the main thread's name the [likely owner](#likely-owners), which a `cleared` line never does:
+
+```text
+  main thread held up by the unknown owner of pool, likely evictor #3, seen 1 dump ago
+```
+
+A main thread that waits for no lock gets a line such as `main thread stuck for 2 dumps at read: ui #1` if it is stuck, or else `main thread blocked at read: ui #1` if its state is `blocked`. The line gives its innermost frame, if it has any.
+
 ## Limits
 
 - **"Behind the main thread" means both directions:** the waits that hold it up, and the threads that queue up after it.
 - **No chain goes through a lock with several holders,** since a dump doesn't say whether a waiter needs all of them to let go, or any one. So a real deadlock on a read lock shows only as a blocker, as when two readers both wait to write. And a cut dump may report a cycle through a lock whose second holder was cut off.
-- **Stuck means unchanged in two dumps in a row.** The time between them plays no part, so the same dump pushed twice makes every working thread appear stuck.
+- **Stuck means unmoved in two dumps in a row.** The time between them plays no part, so the same dump pushed twice makes every working thread appear stuck.
 - **A thread that is missing or cut off in one dump starts its counts again,** so one cut dump can hide how long a hang has lasted.
 - **A hung thread that was cut off in the previous dump isn't unmoved,** so it may be called cleared.
 - **The previous dump is the last one that was reported.** A dump whose `dump` line is damaged is skipped, so a thread that moved in it and came back appears stuck.
@@ -194,7 +244,7 @@ In JSON it is `"likely_owner":{"dumps_ago":1,"thread":1,"id":"3","name":"evictor
 - **A blocker can end without clearing,** as when its lock changes hands, it is missing from a cut dump, or its threads are unmoved and nobody waits for them now. Later reports don't mention it, and it begins again if a waiter comes back.
 - **A likely owner may have let go since.** If the dump that saw it was cut too, a second holder may have been cut off.
 
-## What's proved, and what's tested
+## The proofs in detail
 
 The proofs cover the Stet library, from the bytes that it is given to the events that it returns, at any size.
 
@@ -214,7 +264,7 @@ The proofs cover the Stet library, from the bytes that it is given to the events
 - Each blocker has the right cause, threads and lock, and lists exactly the threads whose waits lead to it. Each waiting thread is under one blocker, and the one that holds up the most comes first.
 - Every thread that a blocker blames (those in its `Threads`) holds a lock that one of its held-up threads waits for.
 - The main thread's chain begins at it, each step is a real wait, and it neither repeats nor stops early. Its blocker is the one that holds it up, and the threads behind it are exactly those whose waits lead to it.
-- The stuck threads are exactly those that [`Stuck`](#what-a-report-has) describes, if they are whole in both dumps. Each count is the number of reports in a row, from this Reader, that show the thread whole and unchanged.
+- The stuck threads are exactly those that [`Stuck`](#what-a-report-has) describes. Each count is the number of reports in a row, from this Reader, that show the thread unmoved.
 
 **What a report says about earlier ones**
 
@@ -232,5 +282,3 @@ It is also proved that reading always finishes and never panics, short of 2^63 l
 - They speak only of the threads that were read. In a cut dump, a lock's "only holder" may share it with a thread that was lost. That goes for known owners, deadlocks and likely owners alike.
 - A dump is what the text says it is. If text is lost from the middle of an upload, and no bad line shows it, two dumps or two threads are read as one, and may show a deadlock that never existed. It is only tested that when one loss does cause a bad line, no report mixes two dumps or two threads. Even then, a loss that leaves just the `end` of `at Http.send` makes the dump look whole, so a blocker may wrongly clear.
 - They say nothing of how much time or memory a call takes. Tests check that time and output stay in proportion to uploads of many shapes, and that memory doesn't grow with the number of dumps. If a call needs more than `MaxMemory`, Go gets an error, that call's reports are lost and the Reader is closed.
-
-**Only tested:** the order of groups, and of blockers that hold up equally many; that a blocker never has two that it could continue; the JSON and Go code that carry events to a caller, including concurrent callers, the memory limit and how `Push` splits a large chunk; and `triage`. The order of deadlocks, and which thread of a cycle comes first, are checked only by examples.
