@@ -113,13 +113,6 @@ pub proof fn only_holder_is_listed_alone(
   claim every at: Size {
     is_only_holder(threads, at, lock) == (holders.get(lock) is some([only]) and only == at)
   }
-
-  if holders.get(lock) is some(found) {
-    prove is_listed(holders, found[0], lock)
-    if found.size > 1 {
-      prove is_listed(holders, found[1], lock) and found[0] < found[1]
-    }
-  }
 }
 
 pub fn find_holders(threads: [Thread]) -> Map<Text, List<Size>> {

@@ -68,6 +68,7 @@ pub fn Trail.follow(
 
   var followed = List<Blocker>(), common = List<Common?>()
   for done, blocker in found {
+    // Each blocker so far is the one that was found, with the right links and steady frames.
     invariant blockers.are_alike(found[..done], followed) and common.size == done
     invariant every each in followed { continuity.is_followed(seen, latest, is_cut_short, each) }
     invariant every at, each in followed {
